@@ -8,10 +8,16 @@ import server/auth
 import server/config
 import server/http
 import server/members
+import server/private_rows
 import server/saved_state
+import ./access
 import ./accounts
 import ./fitting_routes
 import ./state { database }
+
+// A fitting's private rows can only be read for someone who takes part in it.
+claim never uses private_rows.read_as except [access.participant]
+claim never uses access.participant except [access.viewer, access.editor]
 
 fn add_routes(edit router: http.Router<Text>) {
   accounts.add_routes(edit router)

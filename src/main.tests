@@ -30,6 +30,46 @@ test "whoever creates a fitting is its speaker" with scenarios {
   })
 }
 
+fn hire(speaker: TestClient, fitting: Str, installer: Str) -> Reply {
+  speaker.put("{fitting}/installer", json.object().put("name", installer).finish())
+}
+
+test "an installer sees a fitting from being hired until being dismissed or leaving"
+    with scenarios {
+  with_server(() => {
+    (sam, ida) = (sign_up("sam"), sign_up("ida"))
+    fitting = create_fitting(sam)
+    expect ida.get(fitting).status() == 404
+    expect hire(ida, fitting, "ida").status() == 404
+    expect hire(sam, fitting, "nobody").status() == 400
+    expect hire(sam, fitting, "sam").status() == 400
+
+    for remover in [sam, ida] {
+      expect hire(sam, fitting, "ida").text_at("installer") == "ida"
+      expect ida.get("/fittings").text_at("fittings.0.speaker") == "sam"
+      expect hire(ida, fitting, "ida").status() == 403
+      expect ida.delete(fitting).status() == 403
+      expect remover.delete("{fitting}/installer").status() == 204
+      expect ida.get(fitting).status() == 404
+      expect ida.get("/fittings").int_at("fittings.size") == 0
+    }
+
+    expect sam.delete(fitting).status() == 204
+    expect sam.get(fitting).status() == 404
+  })
+}
+
+test "a fitting outlasts its installer's account" with scenarios {
+  with_server(() => {
+    (sam, ida) = (sign_up("sam"), sign_up("ida"))
+    fitting = create_fitting(sam)
+    _ = hire(sam, fitting, "ida")
+    expect ida.delete("/me").status() == 204
+    wait(1m)
+    expect sam.get(fitting).json_at("installer") == "null"
+  })
+}
+
 test "an old session needs the password to delete the account" with scenarios {
   with_server(() => {
     sam = sign_up("sam")
@@ -42,13 +82,25 @@ test "an old session needs the password to delete the account" with scenarios {
 // The next tests find each route by themselves, starting from what this sets up.
 fn set_up_customer(name: Str) -> Customer {
   (speaker, spare) = (sign_up(name), log_in(name))
-  _ = create_fitting(speaker)
-  Customer { people: [speaker], leavers: [(spare, spare.new_request("POST", "/logout", ""))] }
+  installer = sign_up("{name}-installer")
+  fitting = create_fitting(speaker)
+  _ = hire(speaker, fitting, installer.name)
+  Customer {
+    people: [speaker, installer],
+    leavers: [
+      (spare, spare.new_request("POST", "/logout", "")),
+      (installer, speaker.new_request("DELETE", "{fitting}/installer", "")),
+    ],
+  }
 }
 
 test "each route keeps customers apart" with scenarios {
   set_time_limit(5m)
-  access_test.run(with_server, set_up_customer)
+
+  // An installer has many customers, so any speaker may name any member.
+  access_test.run(with_server, set_up_customer, [
+    :shared_input("PUT /fittings/:id/installer", "name"),
+  ])
 }
 
 test "no sequence of requests breaks a rule" (seed: request_search.Seed) with scenarios {

@@ -10,12 +10,20 @@ pub type Name = Text where 1 <= it.char_count() <= 80 and not it.is_blank()
 pub data Person { id: Text, name: Text }
 
 // One speaker's search for commands that suit one recognizer.
-pub data Fitting { name: Name, speaker: Person }
+pub data Fitting { name: Name, speaker: Person, installer: Person? = none }
 
-pub data FittingIndexes { speaker: store.Index<Text> }
+pub fn Fitting.includes(self, member_id: Str) -> Bool {
+  @speaker.id == member_id or (@installer is some(installer) and installer.id == member_id)
+}
+
+pub data FittingIndexes { speaker: store.Index<Text>, participant: store.Index<Text> }
 
 pub FittingIndexes is store.Indexes<Text, Fitting> {
-  fn add_keys(edit self, _id: Text, fitting: Fitting) { @speaker.add(fitting.speaker.id) }
+  fn add_keys(edit self, _id: Text, fitting: Fitting) {
+    @speaker.add(fitting.speaker.id)
+    @participant.add(fitting.speaker.id)
+    if fitting.installer is some(installer) { @participant.add(installer.id) }
+  }
 }
 
 pub type State {
@@ -31,9 +39,14 @@ pub fn State.remove_fitting(edit self, id: Str) {
   @fittings.remove(id)
 }
 
-// Deletes a removed member's fittings. The library calls it as that member.
+// Deletes a removed member's fittings, and takes them off those that they were installing. The
+// library calls it as that member.
 pub fn State.remove_member(edit self, edit tx: Tx, _member_id: Str) {
   for id in @fittings.all_with_key(it => it.speaker, tx.user_id).keys() { @remove_fitting(id) }
+
+  for id in @fittings.all_with_key(it => it.participant, tx.user_id).keys() {
+    _ = @fittings.update(id, fitting => { fitting.installer = none })
+  }
 }
 
 pub State is saved_state.Stored {
@@ -50,6 +63,14 @@ pub State is saved_state.Stored {
     })
 
     tx.guard_rule("a fitting belongs to its speaker for as long as it exists", keeps_speaker)
+
+    speaker_decides = fittings.all_changes(before.fittings, (_, was, now) => match (was, now) {
+      (some(earlier), some(later)) => earlier.speaker.id == tx.user_id
+        or (earlier.includes(tx.user_id) and later == Fitting { ..earlier, installer: none })
+      else => true
+    })
+
+    tx.guard_rule("only the speaker edits a fitting, but its installer may leave", speaker_decides)
 
     within_quota = fittings.count_by(it => it.speaker, tx.user_id) <= max_fittings_per_speaker
     tx.guard_rule("a speaker's quota", within_quota, message: "You have too many fittings.")

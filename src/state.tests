@@ -5,10 +5,10 @@ fn person(name: Str) -> Person { Person { id: name, name } }
 
 fn fitting_of(speaker: Str) -> Fitting { Fitting { name: "Home", speaker: person(speaker) } }
 
-// Sam is the speaker of the fitting "home".
+// Sam is the speaker of the fitting "home", and Ida is its installer.
 fn sample_state() -> State {
   var state = State {}
-  state.fittings.put("home", fitting_of("sam"))
+  state.fittings.put("home", Fitting { ..fitting_of("sam"), installer: person("ida") })
   state
 }
 
@@ -25,6 +25,17 @@ test "a fitting belongs to its speaker for as long as it exists" {
   expect not is_allowed("ida", state => state.remove_fitting("home"))
   expect not is_allowed("ida", state => state.fittings.put("home", fitting_of("ida")))
   expect not is_allowed("ida", state => state.fittings.put("other", fitting_of("sam")))
+}
+
+fn set_installer(edit state: State, installer: Person?) {
+  state.fittings.put("home", Fitting { ..fitting_of("sam"), installer })
+}
+
+test "only the speaker edits a fitting, but its installer may leave" {
+  expect is_allowed("sam", state => set_installer(edit state, person("bo")))
+  expect is_allowed("ida", state => set_installer(edit state, none))
+  expect not is_allowed("ida", state => set_installer(edit state, person("bo")))
+  expect not is_allowed("bo", state => set_installer(edit state, none))
 }
 
 test "a speaker has at most 20 fittings" {

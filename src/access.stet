@@ -1,0 +1,42 @@
+// Who may do what. Handlers reach a fitting's rows only through these functions, and don't test
+// the caller themselves.
+import error
+import server/http { SignedIn }
+import server/private_rows { Reader }
+import server/saved_state { Tx }
+import ./state { Fitting, State }
+
+// The speaker or the installer of one fitting.
+pub check Participant { reader: Reader, pub readonly fitting: Fitting }
+
+pub fn Participant.fitting_id(self) -> Str { @reader.owner }
+
+// Anyone else gets 404, as if the fitting didn't exist.
+pub fn participant(state: State, member_id: Str, id: Str) -> Participant {
+  claim if succeeds {
+    result.reader.owner == id
+      and state.fittings.row(id) is some(stored)
+      and (stored.speaker.id == member_id
+        or stored.installer is some(them) and them.id == member_id)
+  }
+
+  fitting = error.found(state.fittings.get(id))
+  if not fitting.includes(member_id) { fail error.not_found() }
+  Participant { reader: private_rows.read_as(id), fitting }
+}
+
+pub fn viewer(state: State, caller: SignedIn<Text>, id: Str) -> Participant {
+  participant(state, caller.id, id)
+}
+
+pub fn editor(state: State, tx: Tx, id: Str) -> Participant { participant(state, tx.user_id, id) }
+
+// For a change that only the speaker may make.
+pub fn speaker(state: State, tx: Tx, id: Str) -> Participant {
+  who = editor(state, tx, id)
+  if who.fitting.speaker.id != tx.user_id {
+    fail error.forbidden("only the speaker may do that", code: "speaker_only")
+  }
+
+  who
+}
