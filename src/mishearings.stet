@@ -1,0 +1,99 @@
+// What the recognizer has made of each phrase, and which phrases that puts at risk.
+import server/store
+import ./words { Sound, Words }
+
+// A phrase that has been misheard in this many different ways is given up on.
+pub const max_per_phrase = 10
+
+// How often each phrase was heard as something else, or as silence. Records are kept by phrase and
+// never removed, so dropping a phrase and choosing it again doesn't hide its past.
+pub type Mishearings { by_phrase: Map<Words, Map<Words, Size>> = Map() }
+pub Mishearings is Equal
+pub Mishearings is store.Row
+
+pub fn Mishearings.new() -> Mishearings { Mishearings {} }
+
+pub spec fn Mishearings.was_heard_as(self, phrase: Words, heard: Words) -> Bool {
+  @by_phrase.get(phrase) is some(counts) and counts.has(heard)
+}
+
+// Whether `transcript` is known to come from saying `phrase`. Silence is no transcript.
+pub spec fn Mishearings.can_mean(self, transcript: Words, phrase: Words) -> Bool {
+  transcript == phrase or (transcript.text != "" and @was_heard_as(phrase, transcript))
+}
+
+pub fn Mishearings.record(edit self, phrase: Words, heard: Words) {
+  claim every said: Words, transcript: Words {
+    @was_heard_as(said, transcript)
+      == ((old self).was_heard_as(said, transcript) or (said == phrase and transcript == heard))
+  }
+
+  edit counts = @by_phrase.get_or_insert(phrase, Map())
+  counts.get_or_insert(heard, 0) += 1
+}
+
+// The different things that `phrase` was heard as, oldest first.
+pub fn Mishearings.of(self, phrase: Words) -> List<Words> {
+  claim every heard: Words { result.has(heard) == @was_heard_as(phrase, heard) }
+
+  (@by_phrase.get(phrase) else return []).keys()
+}
+
+pub fn Mishearings.times(self, phrase: Words, heard: Words) -> Size {
+  (@by_phrase.get(phrase) else return 0).get(heard) else 0
+}
+
+// The number of different mishearings, over all phrases.
+pub fn Mishearings.size(self) -> Int { @by_phrase.map((_, counts) => counts.size).sum() }
+
+pub fn Mishearings.is_hopeless(self, phrase: Words) -> Bool { @of(phrase).size >= max_per_phrase }
+
+// The phrase itself, and then each transcript that was recorded for it.
+pub fn Mishearings.transcripts(self, phrase: Words) -> List<Words> {
+  claim every transcript: Words { result.has(transcript) == @can_mean(transcript, phrase) }
+
+  var found: List<Words> = [phrase]
+  found.append(@of(phrase).filter(heard => not heard.is_silence()))
+  found
+}
+
+// Everything that's needed to compare one phrase with others.
+pub type Profile {
+  pub readonly transcripts: List<Words>,
+  sound: Sound,
+  misheard_sounds: List<Sound>,
+}
+
+pub fn Mishearings.profile(self, phrase: Words) -> Profile {
+  Profile {
+    transcripts: @transcripts(phrase),
+    sound: phrase.sound(),
+    misheard_sounds: @of(phrase).map(heard => heard.sound()),
+  }
+}
+
+// Two phrases resemble each other if they share a transcript, if they sound alike, or if one was
+// misheard as something that sounds like the other.
+pub fn Profile.resembles(self, other: Profile) -> Bool {
+  @transcripts.any(transcript => other.transcripts.has(transcript))
+    or @sound.is_like(other.sound)
+    or @misheard_sounds.any(sound => sound.is_like(other.sound))
+    or other.misheard_sounds.any(sound => sound.is_like(@sound))
+}
+
+pub fn Mishearings.resemble(self, one: Words, other: Words) -> Bool {
+  @profile(one).resembles(@profile(other))
+}
+
+// Returns a transcript that could mean either phrase, if there is one.
+pub fn Mishearings.shared_transcript(self, one: Words, other: Words) -> Words? {
+  claim if result is some(shared) { @can_mean(shared, one) and @can_mean(shared, other) }
+  claim if result is none {
+    every transcript: Words {
+      not (@can_mean(transcript, one) and @can_mean(transcript, other))
+    }
+  }
+
+  others = @transcripts(other)
+  @transcripts(one).first_where(transcript => others.has(transcript))
+}
