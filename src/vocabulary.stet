@@ -1,0 +1,146 @@
+// A fitting's actions, the phrase that each one uses, and how far each phrase's test has got.
+import error
+import server/store
+import ./mishearings { Mishearings }
+import ./words { Words }
+
+pub const max_actions = 100
+
+// The name that the home's controller knows an action by, such as "bed-up".
+pub type ActionName = Text where 1 <= it.size <= 60 and it.bytes.all(is_name_byte)
+
+fn is_name_byte(byte: u8) -> Bool { byte is 'a'..='z' | '0'..='9' | '-' | '_' }
+
+// How bad it is to trigger an action by mistake, from a nuisance to a danger.
+pub type Cost = Int where 1 <= it <= 10
+
+// `repeats_due` is how many more times in a row the phrase has to be recognized.
+pub data Test { repeats_due: Size, misses: Size = 0 }
+
+// A phrase that resembles no other, and was never misheard, only has to be recognized once.
+const quick_test = Test { repeats_due: 1 }
+const full_test = Test { repeats_due: 3 }
+
+pub data Action { cost: Cost, candidates: List<Words>, phrase: Words, test: Test }
+
+pub type Vocabulary {
+  pub readonly actions: Map<Text, Action> = Map(),
+  pub readonly mishearings: Mishearings = Mishearings(),
+}
+  // **Retesting.** When an action gains, changes or loses its phrase, every other phrase that
+  // resembles the old one or the new one starts its test again.
+  claim every method { reopens_similar(old self, self) }
+
+pub Vocabulary is Equal
+pub Vocabulary is store.Row
+
+pub fn Vocabulary.new() -> Vocabulary { Vocabulary {} }
+
+spec fn Vocabulary.phrase_of(self, name: Str) -> Words? { @actions.get(name)?.phrase }
+
+// Whether the action `name` has a phrase, and `phrase` resembles it.
+spec fn Vocabulary.is_near(self, name: Str, phrase: Words) -> Bool {
+  @phrase_of(name) is some(own) and @mishearings.resemble(own, phrase)
+}
+
+spec fn reopens_similar(before: Vocabulary, after: Vocabulary) -> Bool {
+  every changed: Text, name: Text {
+    if before.phrase_of(changed) != after.phrase_of(changed)
+        and name != changed
+        and after.actions.get(name) is some(other)
+        and (before.is_near(changed, other.phrase) or after.is_near(changed, other.phrase)) {
+      other.test.repeats_due == 3 and other.test.misses == 0
+    }
+  }
+}
+
+pub fn Vocabulary.action(self, name: Str) -> Action { error.found(@actions.get(name)) }
+
+// Adds an action or edits it. It keeps its phrase and its test if that's still a candidate, and
+// otherwise takes the first candidate that it can.
+pub fn Vocabulary.put_action(edit self, name: ActionName, cost: Cost, candidates: [Words]) {
+  if @actions.get(name) is some(action) and candidates.has(action.phrase) {
+    @actions[name] = Action { ..action, cost, candidates }
+    return
+  }
+
+  if not @actions.has(name) and @actions.size >= max_actions {
+    fail error.conflict("a fitting has at most {max_actions} actions", code: "too_many_actions")
+  }
+
+  phrase = candidates.first_where(each => @can_use(name, each)) else fail unusable()
+  @change_phrase(name, Action { cost, candidates, phrase, test: @first_test(name, phrase) })
+}
+
+pub fn Vocabulary.choose_phrase(edit self, name: Str, phrase: Words) {
+  action = @action(name)
+  if phrase == action.phrase { return }
+  if not action.candidates.has(phrase) {
+    fail error.conflict("that isn't one of the action's phrases", code: "not_a_candidate")
+  }
+
+  if not @can_use(name, phrase) { fail unusable() }
+  @change_phrase(name, Action { ..action, phrase, test: @first_test(name, phrase) })
+}
+
+pub fn Vocabulary.remove_action(edit self, name: Str) {
+  _ = @action(name)
+  @change_phrase(name, none)
+}
+
+fn unusable() -> error.Error {
+  error.conflict(
+    "a phrase can't be another action's, confused with another's, or misheard in too many ways",
+    code: "unusable_phrase",
+  )
+}
+
+// Whether it's worth testing `phrase` for the action `name`, given what's already known.
+fn Vocabulary.can_use(self, name: Str, phrase: Words) -> Bool {
+  not @mishearings.is_hopeless(phrase) and @actions.all((other_name, other) => {
+    other_name == name or @mishearings.shared_transcript(phrase, other.phrase) is none
+  })
+}
+
+// The actions, apart from `name`, whose phrases resemble `phrase`.
+pub fn Vocabulary.similar_actions(self, name: Str, phrase: Words) -> List<Text> {
+  claim every other: Text {
+    result.has(other)
+      == (other != name and @phrase_of(other) is some(own) and @mishearings.resemble(phrase, own))
+  }
+
+  @actions.keys()
+    .filter(other => other != name and @mishearings.resemble(phrase, @actions[other].phrase))
+}
+
+fn Vocabulary.first_test(self, name: Str, phrase: Words) -> Test {
+  is_safe = @mishearings.of(phrase).is_empty() and @similar_actions(name, phrase).is_empty()
+  if is_safe { quick_test } else { full_test }
+}
+
+// Every change of phrase goes through here. None removes the action.
+fn Vocabulary.change_phrase(edit self, name: Str, take changed: Action?) {
+  claim reopens_similar(old self, self)
+
+  // **No needless retest.** Every other action is left as it was.
+  claim every other: Text {
+    if other != name and (old @actions).get(other) is some(was) {
+      (old self).is_near(name, was.phrase)
+        or @is_near(name, was.phrase)
+        or @actions.get(other) == was
+    }
+  }
+
+  var similar = List<Text>()
+  if @actions.get(name) is some(was) { similar.append(@similar_actions(name, was.phrase)) }
+  if changed is some(now) { similar.append(@similar_actions(name, now.phrase)) }
+
+  for other, edit action in @actions {
+    if similar.has(other) { action.test = full_test }
+  }
+
+  match take changed {
+    some(action) => @actions[name] = action
+    none => @actions.retain((other, _) => other != name)
+  }
+}
