@@ -2,14 +2,13 @@
 // the caller themselves.
 import error
 import server/http { SignedIn }
-import server/private_rows { Reader }
+import server/private_rows { Private, Reader }
 import server/saved_state { Tx }
 import ./state { Fitting, State }
+import ./vocabulary { Vocabulary }
 
 // The speaker or the installer of one fitting.
 pub check Participant { reader: Reader, pub readonly fitting: Fitting }
-
-pub fn Participant.fitting_id(self) -> Str { @reader.owner }
 
 // Anyone else gets 404, as if the fitting didn't exist.
 pub fn participant(state: State, member_id: Str, id: Str) -> Participant {
@@ -39,4 +38,12 @@ pub fn speaker(state: State, tx: Tx, id: Str) -> Participant {
   }
 
   who
+}
+
+pub fn Participant.vocabulary(self, state: State) -> Vocabulary {
+  @open(state.vocabularies.get(@reader.owner)) else Vocabulary()
+}
+
+fn Participant.open<T: Copy + Owned>(self, stored: Private<T>?) -> T? {
+  (try stored).read(@reader) else panic("a row is owned by the fitting that it's stored under")
 }

@@ -12,6 +12,7 @@ import server/private_rows
 import server/saved_state
 import ./access
 import ./accounts
+import ./action_routes
 import ./fitting_routes
 import ./state { database }
 
@@ -22,6 +23,7 @@ claim never uses access.participant except [access.viewer, access.editor]
 fn add_routes(edit router: http.Router<Text>) {
   accounts.add_routes(edit router)
   fitting_routes.add_routes(edit router)
+  action_routes.add_routes(edit router)
   router.health("/healthz", () => true)
 }
 

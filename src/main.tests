@@ -70,6 +70,61 @@ test "a fitting outlasts its installer's account" with scenarios {
   })
 }
 
+fn put_action(
+  client: TestClient,
+  fitting: Str,
+  name: Str,
+  cost: Int,
+  phrases: List<Text>,
+) -> Reply {
+  body = json.object().put("cost", cost).put("phrases", phrases).finish()
+  client.put("{fitting}/actions/{name}", body)
+}
+
+fn choose(client: TestClient, fitting: Str, name: Str, phrase: Str) -> Reply {
+  client.put("{fitting}/actions/{name}/phrase", json.object().put("phrase", phrase).finish())
+}
+
+// Sam is the speaker. Ida is the installer, and has listed three actions.
+fn set_up_home() -> (TestClient, TestClient, Text) {
+  (sam, ida) = (sign_up("sam"), sign_up("ida"))
+  fitting = create_fitting(sam)
+  _ = hire(sam, fitting, "ida")
+  expect put_action(ida, fitting, "bed", 6, ["Bed up", "sit me upright"]).status() == 200
+  expect put_action(ida, fitting, "blinds", 2, ["Blinds up", "open the shades"]).status() == 200
+  expect put_action(ida, fitting, "help", 9, ["Call for help"]).status() == 200
+  (sam, ida, fitting)
+}
+
+test "actions are listed, changed and removed, and survive a crash" with scenarios {
+  with_server(() => {
+    (sam, ida, fitting) = set_up_home()
+    expect choose(sam, fitting, "blinds", "Open the shades.").text_at("phrase") == "open the shades"
+    expect ida.delete("{fitting}/actions/help").status() == 204
+    kill()
+    start([])
+    listed = sam.get("{fitting}/actions")
+    expect listed.int_at("actions.size") == 2
+    expect listed.json_at("actions.0.phrases") == `["bed up","sit me upright"]`
+    expect listed.text_at("actions.1.phrase") == "open the shades"
+  })
+}
+
+test "an action that makes no sense is refused" with scenarios {
+  with_server(() => {
+    (_, ida, fitting) = set_up_home()
+    expect put_action(ida, fitting, "Fan", 1, ["fan"]).status() == 400
+    expect put_action(ida, fitting, "fan", 0, ["fan"]).status() == 400
+    expect put_action(ida, fitting, "fan", 11, ["fan"]).status() == 400
+    expect put_action(ida, fitting, "fan", 1, []).status() == 400
+    expect put_action(ida, fitting, "fan", 1, ["?!"]).status() == 400
+    expect put_action(ida, fitting, "fan", 1, ["a".repeat(61)]).status() == 400
+    expect put_action(ida, fitting, "fan", 1, ["BED UP"]).text_at("error") == "unusable_phrase"
+    expect choose(ida, fitting, "bed", "fan").text_at("error") == "not_a_candidate"
+    expect choose(ida, fitting, "fan", "fan").status() == 404
+  })
+}
+
 test "an old session needs the password to delete the account" with scenarios {
   with_server(() => {
     sam = sign_up("sam")
@@ -85,6 +140,8 @@ fn set_up_customer(name: Str) -> Customer {
   installer = sign_up("{name}-installer")
   fitting = create_fitting(speaker)
   _ = hire(speaker, fitting, installer.name)
+  _ = put_action(installer, fitting, "{name}-bed", 6, ["{name} bed up", "{name} sit me upright"])
+  _ = choose(installer, fitting, "{name}-bed", "{name} sit me upright")
   Customer {
     people: [speaker, installer],
     leavers: [

@@ -1,6 +1,8 @@
 // The stored data, and the rules that every change to it follows.
+import server/private_rows { Private }
 import server/saved_state { Tx }
 import server/store
+import ./vocabulary { Vocabulary }
 
 pub const max_fittings_per_speaker = 20
 
@@ -26,8 +28,10 @@ pub FittingIndexes is store.Indexes<Text, Fitting> {
   }
 }
 
+// Every table's key is a fitting's id, and that's also the owner of each private row.
 pub type State {
   pub fittings: store.Table<Text, Fitting, store.InMemory, FittingIndexes> = store.Table(),
+  pub vocabularies: store.Table<Text, Private<Vocabulary>> = store.Table(),
 }
 
 pub State is store.Tables
@@ -35,8 +39,10 @@ pub State is store.Tables
 pub const database = saved_state.Database<State>.new()
 
 pub fn State.remove_fitting(edit self, id: Str) {
-  State { fittings: _ } = self  // A new table won't compile until it's listed here.
+  // A new table won't compile until it's listed here.
+  State { fittings: _, vocabularies: _ } = self
   @fittings.remove(id)
+  @vocabularies.remove(id)
 }
 
 // Deletes a removed member's fittings, and takes them off those that they were installing. The
@@ -54,7 +60,7 @@ pub State is saved_state.Stored {
 
   // This runs after every change, whichever route made it. If a rule is broken, nothing is saved.
   fn rules(before: State, after: State, edit tx: Tx) {
-    State { fittings } = after  // A new table won't compile until it's listed here.
+    State { fittings, vocabularies } = after  // A new table won't compile until it's listed here.
 
     keeps_speaker = fittings.all_changes(before.fittings, (_, was, now) => match (was, now) {
       (some(earlier), some(later)) => earlier.speaker == later.speaker
@@ -71,6 +77,12 @@ pub State is saved_state.Stored {
     })
 
     tx.guard_rule("only the speaker edits a fitting, but its installer may leave", speaker_decides)
+
+    by_participant = vocabularies.all_changes(before.vocabularies, (id, _, _) => {
+      before.fittings.get(id) is some(fitting) and fitting.includes(tx.user_id)
+    })
+
+    tx.guard_rule("only the speaker and the installer change the actions", by_participant)
 
     within_quota = fittings.count_by(it => it.speaker, tx.user_id) <= max_fittings_per_speaker
     tx.guard_rule("a speaker's quota", within_quota, message: "You have too many fittings.")

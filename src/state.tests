@@ -38,6 +38,15 @@ test "only the speaker edits a fitting, but its installer may leave" {
   expect not is_allowed("bo", state => set_installer(edit state, none))
 }
 
+fn add_vocabulary(edit state: State) {
+  state.vocabularies.put("home", Private("home", Vocabulary()))
+}
+
+test "only the speaker and the installer change the actions" {
+  expect is_allowed(each("sam", "ida"), add_vocabulary)
+  expect not is_allowed(each("bo", ""), add_vocabulary)
+}
+
 test "a speaker has at most 20 fittings" {
   expect is_allowed("sam", state => for i in 1..20 { state.fittings.put("{i}", fitting_of("sam")) })
   expect not is_allowed("sam", state => {
@@ -48,6 +57,8 @@ test "a speaker has at most 20 fittings" {
 test "a removed member's fittings are deleted, and nobody else's are" {
   var state = sample_state(), tx = saved_state.fake_tx("sam", Moment.epoch())
   state.fittings.put("other", fitting_of("bo"))
+  add_vocabulary(edit state)
   state.remove_member(edit tx, "sam")
   expect state.fittings.all().keys() == ["other"]
+  expect state.vocabularies.size() == 0
 }

@@ -1,0 +1,103 @@
+// The routes for a fitting's actions and their phrases. The speaker and the installer may use them.
+import error
+import json { Json }
+import server/http { Request, Response, SignedIn }
+import server/private_rows { Private }
+import server/verbs { Verbs }
+import ./access
+import ./state { database }
+import ./vocabulary { ActionName, Cost, Vocabulary }
+import ./words { Words }
+
+pub fn add_routes(edit router: http.Router<Text>) {
+  router.read("GET /fittings/:id/actions", list)
+  router.write("PUT /fittings/:id/actions/:name", put)
+  router.write("DELETE /fittings/:id/actions/:name", remove)
+  router.write("PUT /fittings/:id/actions/:name/phrase", choose_phrase)
+}
+
+data ActionReply is Json {
+  name: Text,
+  cost: Int,
+  phrases: List<Text>,
+  phrase: Text,
+  repeats_due: Int,
+}
+
+fn reply_for(home: Vocabulary, name: Str) -> ActionReply {
+  action = home.action(name)
+  ActionReply {
+    name,
+    cost: action.cost,
+    phrases: action.candidates.map(candidate => candidate.text),
+    phrase: action.phrase.text,
+    repeats_due: action.test.repeats_due,
+  }
+}
+
+data ActionsReply is Json { actions: List<ActionReply> }
+
+fn list(caller: SignedIn<Text>, request: Request, id: Str) -> ActionsReply {
+  database.read(request, state => {
+    home = access.viewer(state, caller, id).vocabulary(state)
+    ActionsReply { actions: home.actions.map((name, _) => reply_for(home, name)) }
+  })
+}
+
+type Phrase = Text
+  where 1 <= Words(it).text.char_count() <= 60, "must have words, in at most 60 characters"
+
+type Phrases = List<Phrase> where 1 <= it.size <= 10
+
+data NewAction is Json { cost: Cost, phrases: Phrases }
+
+fn put(caller: SignedIn<Text>, request: Request, id: Str, name: Str, new: NewAction) -> Response {
+  valid_name = error.check_field(
+    "name",
+    ActionName.of(name),
+    "must be 1 to 60 lower-case letters, digits, hyphens or underscores",
+  )
+  var candidates = List<Words>()
+  for phrase in new.phrases { candidates.push_unique(Words(phrase)) }
+
+  change(caller, request, id, home => {
+    home.put_action(valid_name, new.cost, candidates)
+    http.json_of(200, reply_for(home, name))
+  })
+}
+
+fn remove(caller: SignedIn<Text>, request: Request, id: Str, name: Str) -> Response {
+  change(caller, request, id, home => {
+    home.remove_action(name)
+    http.empty(204)
+  })
+}
+
+data Choice is Json { phrase: Phrase }
+
+fn choose_phrase(
+  caller: SignedIn<Text>,
+  request: Request,
+  id: Str,
+  name: Str,
+  choice: Choice,
+) -> Response {
+  change(caller, request, id, home => {
+    home.choose_phrase(name, Words(choice.phrase))
+    http.json_of(200, reply_for(home, name))
+  })
+}
+
+fn change(
+  caller: SignedIn<Text>,
+  request: Request,
+  id: Str,
+  make_edit: fn(edit Vocabulary) -> Response fails error.Error,
+) -> Response {
+  database.write(request, caller, (state, tx) => {
+    var home = access.editor(state, tx, id).vocabulary(state)
+    response = make_edit(edit home)
+    state.vocabularies.put(id, Private(id, home))
+    response
+  })
+}
