@@ -6,7 +6,7 @@ import server/private_rows { Private }
 import server/verbs { Verbs }
 import ./access
 import ./state { database }
-import ./vocabulary { ActionName, Cost, Vocabulary }
+import ./vocabulary { ActionName, Cost, Status, Vocabulary }
 import ./words { Words }
 
 pub fn add_routes(edit router: http.Router<Text>) {
@@ -14,6 +14,7 @@ pub fn add_routes(edit router: http.Router<Text>) {
   router.write("PUT /fittings/:id/actions/:name", put)
   router.write("DELETE /fittings/:id/actions/:name", remove)
   router.write("PUT /fittings/:id/actions/:name/phrase", choose_phrase)
+  router.write("POST /fittings/:id/actions/:name/retest", retest)
 }
 
 data ActionReply is Json {
@@ -21,6 +22,7 @@ data ActionReply is Json {
   cost: Int,
   phrases: List<Text>,
   phrase: Text,
+  status: Status,
   repeats_due: Int,
 }
 
@@ -31,6 +33,7 @@ fn reply_for(home: Vocabulary, name: Str) -> ActionReply {
     cost: action.cost,
     phrases: action.candidates.map(candidate => candidate.text),
     phrase: action.phrase.text,
+    status: home.status(name),
     repeats_due: action.test.repeats_due,
   }
 }
@@ -84,6 +87,13 @@ fn choose_phrase(
 ) -> Response {
   change(caller, request, id, home => {
     home.choose_phrase(name, Words(choice.phrase))
+    http.json_of(200, reply_for(home, name))
+  })
+}
+
+fn retest(caller: SignedIn<Text>, request: Request, id: Str, name: Str) -> Response {
+  change(caller, request, id, home => {
+    home.retest(name)
     http.json_of(200, reply_for(home, name))
   })
 }

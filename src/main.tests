@@ -110,6 +110,16 @@ test "actions are listed, changed and removed, and survive a crash" with scenari
   })
 }
 
+test "a test can be started again by hand" with scenarios {
+  with_server(() => {
+    (sam, ida, fitting) = set_up_home()
+    expect sam.get("{fitting}/actions").int_at("actions.2.repeats_due") == 1
+    reopened = ida.post("{fitting}/actions/help/retest", "")
+    expect reopened.text_at("status") == "testing" and reopened.int_at("repeats_due") == 3
+    expect ida.post("{fitting}/actions/fan/retest", "").status() == 404
+  })
+}
+
 test "an action that makes no sense is refused" with scenarios {
   with_server(() => {
     (_, ida, fitting) = set_up_home()

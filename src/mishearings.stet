@@ -97,3 +97,8 @@ pub fn Mishearings.shared_transcript(self, one: Words, other: Words) -> Words? {
   others = @transcripts(other)
   @transcripts(one).first_where(transcript => others.has(transcript))
 }
+
+// Whether `heard` could be taken for `phrase`, because it has come from it or sounds like it.
+pub fn Mishearings.is_mistakable(self, heard: Words, phrase: Words) -> Bool {
+  @transcripts(phrase).has(heard) or heard.sound().is_like(phrase.sound())
+}

@@ -5,6 +5,10 @@ import ./mishearings { Mishearings }
 import ./words { Words }
 
 pub const max_actions = 100
+pub const max_mishearings = 2_000
+
+// A test is failed by this many misses, each of which is a silence or a new mishearing.
+const max_misses = 3
 
 // The name that the home's controller knows an action by, such as "bed-up".
 pub type ActionName = Text where 1 <= it.size <= 60 and it.bytes.all(is_name_byte)
@@ -97,9 +101,7 @@ fn unusable() -> error.Error {
 
 // Whether it's worth testing `phrase` for the action `name`, given what's already known.
 fn Vocabulary.can_use(self, name: Str, phrase: Words) -> Bool {
-  not @mishearings.is_hopeless(phrase) and @actions.all((other_name, other) => {
-    other_name == name or @mishearings.shared_transcript(phrase, other.phrase) is none
-  })
+  not @mishearings.is_hopeless(phrase) and not @is_confused(name, phrase)
 }
 
 // The actions, apart from `name`, whose phrases resemble `phrase`.
@@ -143,4 +145,88 @@ fn Vocabulary.change_phrase(edit self, name: Str, take changed: Action?) {
     some(action) => @actions[name] = action
     none => @actions.retain((other, _) => other != name)
   }
+}
+
+// Starts an action's test again, as after a noisy sitting or a change in the speaker's voice.
+pub fn Vocabulary.retest(edit self, name: Str) {
+  @actions[name] = Action { ..@action(name), test: full_test }
+}
+
+// A familiar mishearing counts as being recognized. The recognizer is consistent about it, so the
+// command list can accept it.
+pub type Outcome = exact | familiar | misheard | silence
+
+// Records what the recognizer heard when the speaker said `phrase`. If the phrase was replaced
+// while he was saying it, a mishearing is still recorded, but no test moves.
+pub fn Vocabulary.hear(edit self, phrase: Words, heard: Words) -> Outcome {
+  // **Nothing is forgotten.** A mishearing is recorded, and the earlier ones are kept.
+  claim if succeeds { heard == phrase or @mishearings.was_heard_as(phrase, heard) }
+  claim every said: Words, transcript: Words {
+    if (old @mishearings).was_heard_as(said, transcript) {
+      @mishearings.was_heard_as(said, transcript)
+    }
+  }
+
+  claim every name: Text { @phrase_of(name) == (old self).phrase_of(name) }
+
+  is_new = heard != phrase and @mishearings.times(phrase, heard) == 0
+  if is_new and @mishearings.size() >= max_mishearings {
+    fail error.conflict(
+      "a fitting records at most {max_mishearings} different mishearings",
+      code: "too_many_mishearings",
+    )
+  }
+
+  outcome: Outcome = if heard == phrase {
+    :exact
+  } else if heard.is_silence() {
+    :silence
+  } else if is_new {
+    :misheard
+  } else {
+    :familiar
+  }
+
+  if heard != phrase { @mishearings.record(phrase, heard) }
+  if not @actions.any((_, action) => action.phrase == phrase) { return outcome }
+
+  for _, edit action in @actions {
+    if action.phrase == phrase {
+      action.test = action.test.after(outcome)
+    } else if outcome is :misheard and @mishearings.is_mistakable(heard, action.phrase) {
+      // Its misses stand, or two unreliable phrases could keep excusing each other.
+      action.test.repeats_due = full_test.repeats_due
+    }
+  }
+
+  outcome
+}
+
+fn Test.after(self, outcome: Outcome) -> Test {
+  match outcome {
+    :exact | :familiar => Test { ..self, repeats_due: max(@repeats_due - 1, 0) }
+    :misheard | :silence => Test { ..full_test, misses: @misses + 1 }
+  }
+}
+
+// A confused or unreliable phrase isn't prompted, since it needs a replacement.
+pub type Status = testing | passed | confused | unreliable
+
+pub fn Vocabulary.status(self, name: Str) -> Status {
+  require @actions.has(name)
+
+  action = @actions[name]
+  if @is_confused(name, action.phrase) { return :confused }
+  if action.test.misses >= max_misses or @mishearings.is_hopeless(action.phrase) {
+    return :unreliable
+  }
+
+  if action.test.repeats_due > 0 { :testing } else { :passed }
+}
+
+// Whether some transcript could mean both `phrase` and an action other than `name`.
+fn Vocabulary.is_confused(self, name: Str, phrase: Words) -> Bool {
+  @actions.any((other_name, other) => {
+    other_name != name and @mishearings.shared_transcript(phrase, other.phrase) is not none
+  })
 }

@@ -76,3 +76,77 @@ test "a full fitting takes no new action, but its actions can still change" {
   expect home.add("extra", ["extra"]) fails error.Error { status: 409, .. }
   home.add("a0", ["extra"])
 }
+
+// Hears each transcript in turn for an action's phrase.
+fn Vocabulary.say(edit self, name: Str, transcripts: [Str]) {
+  phrase = copy @actions[name].phrase
+  for heard in transcripts { _ = @hear(phrase, Words(heard)) }
+}
+
+test "a miss means three more hearings in a row, and a familiar mishearing is one of them" {
+  var home = tested_home()
+  home.retest("help")
+  help = Words("call for help")
+  expect home.hear(help, help) == :exact and home.due("help") == 2
+  expect home.hear(help, Words("colour help")) == :misheard and home.due("help") == 3
+  expect home.hear(help, Words("colour help")) == :familiar and home.due("help") == 2
+  home.say("help", ["call for help"])
+  expect home.status("help") == :testing
+  home.say("help", ["call for help"])
+  expect home.status("help") == :passed
+}
+
+test "three misses fail a test until it's started again, and silence never gets familiar" {
+  var home = tested_home()
+  home.say("help", ["", ""])
+  expect home.status("help") == :testing
+  expect home.hear(Words("call for help"), Words("")) == :silence
+  expect home.status("help") == :unreliable
+  home.retest("help")
+  expect home.status("help") == :testing
+}
+
+test "retesting doesn't save a hopeless phrase, and it can't be chosen again" {
+  var home = tested_home()
+  for number in 0..10 { home.say("help", ["{number}"]) }
+
+  home.retest("help")
+  expect home.status("help") == :unreliable
+  home.choose_phrase("help", Words("emergency"))
+  expect home.choose_phrase("help", Words("call for help")) fails error.Error { status: 409, .. }
+}
+
+test "a shared transcript confuses both actions until one phrase is replaced" {
+  var home = tested_home()
+  home.say("blinds", ["bed up"])
+  home.retest("blinds")
+  expect home.status("bed") == :confused and home.status("blinds") == :confused
+  expect home.status("help") == :passed
+  home.choose_phrase("blinds", Words("open the shades"))
+  expect home.status("bed") == :testing and home.status("blinds") == :testing
+}
+
+test "a new mishearing reopens only the phrases that it could be taken for" {
+  var home = tested_home()
+  home.say("blinds", ["all four help"])
+  expect (home.due("bed"), home.due("help")) == (0, 3)
+}
+
+test "an answer for a replaced phrase is recorded, and moves no test" {
+  var home = tested_home()
+  home.choose_phrase("blinds", Words("open the shades"))
+  before = copy home.actions
+  for heard in ["blinds up", "call for help"] { _ = home.hear(Words("blinds up"), Words(heard)) }
+
+  expect home.actions == before
+  expect home.choose_phrase("blinds", Words("blinds up")) fails error.Error { status: 409, .. }
+}
+
+test "a full record refuses a new mishearing, and still counts an old one" {
+  var home = tested_home()
+  for number in 0..2_000 { home.mishearings.record(Words("{number}"), Words("noise")) }
+
+  expect home.say("bed", ["bet up"]) fails error.Error { status: 409, .. }
+  expect home.hear(Words("7"), Words("noise")) == :familiar
+  expect home.hear(Words("bed up"), Words("bed up")) == :exact
+}
