@@ -1,5 +1,6 @@
 // The routes for a fitting's actions and their phrases. The speaker and the installer may use them.
 import error
+import format
 import json { Json }
 import server/http { Request, Response, SignedIn }
 import server/private_rows { Private }
@@ -11,6 +12,7 @@ import ./words { Words }
 
 pub fn add_routes(edit router: http.Router<Text>) {
   router.read("GET /fittings/:id/actions", list)
+  router.read("GET /fittings/:id/actions/:name", show)
   router.write("PUT /fittings/:id/actions/:name", put)
   router.write("DELETE /fittings/:id/actions/:name", remove)
   router.write("PUT /fittings/:id/actions/:name/phrase", choose_phrase)
@@ -44,6 +46,35 @@ fn list(caller: SignedIn<Text>, request: Request, id: Str) -> ActionsReply {
   database.read(request, state => {
     home = access.viewer(state, caller, id).vocabulary(state)
     ActionsReply { actions: home.actions.map((name, _) => reply_for(home, name)) }
+  })
+}
+
+data MishearingReply { heard: Text, times: Int }
+data ReplacementReply { phrase: Text, times_misheard: Int, resembles: List<Text> }
+
+data DetailsReply is Json {
+  action: format.Flat<ActionReply>,
+  mishearings: List<MishearingReply>,
+  resembles: List<Text>,
+  replacements: List<ReplacementReply>,
+}
+
+fn show(caller: SignedIn<Text>, request: Request, id: Str, name: Str) -> DetailsReply {
+  database.read(request, state => {
+    home = access.viewer(state, caller, id).vocabulary(state)
+    phrase = home.action(name).phrase
+    DetailsReply {
+      action: format.Flat(reply_for(home, name)),
+      mishearings: home.mishearings.of(phrase).map(heard => {
+        MishearingReply { heard: heard.text, times: home.mishearings.times(phrase, heard) }
+      }),
+      resembles: home.similar_actions(name, phrase),
+      replacements: home.replacements(name).map(each => ReplacementReply {
+        phrase: each.phrase.text,
+        times_misheard: each.times_misheard,
+        resembles: each.similar_actions,
+      }),
+    }
   })
 }
 

@@ -110,6 +110,17 @@ test "actions are listed, changed and removed, and survive a crash" with scenari
   })
 }
 
+test "an action shows what it resembles, and what could replace its phrase" with scenarios {
+  with_server(() => {
+    (_, ida, fitting) = set_up_home()
+    blinds = ida.get("{fitting}/actions/blinds")
+    expect blinds.text_at("phrase") == "blinds up" and blinds.json_at("resembles") == `["bed"]`
+    expect blinds.json_at("replacements")
+      == `[{"phrase":"open the shades","times_misheard":0,"resembles":[]}]`
+    expect ida.get("{fitting}/actions/fan").status() == 404
+  })
+}
+
 test "a test can be started again by hand" with scenarios {
   with_server(() => {
     (sam, ida, fitting) = set_up_home()

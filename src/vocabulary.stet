@@ -230,3 +230,19 @@ fn Vocabulary.is_confused(self, name: Str, phrase: Words) -> Bool {
     other_name != name and @mishearings.shared_transcript(phrase, other.phrase) is not none
   })
 }
+
+pub data Replacement { phrase: Words, times_misheard: Int, similar_actions: List<Text> }
+
+// The action's other candidates that could be chosen, best first. What was really misheard counts
+// for more than what only sounds risky, and ties keep the installer's order.
+pub fn Vocabulary.replacements(self, name: Str) -> List<Replacement> {
+  action = @action(name)
+  usable = action.candidates.filter(phrase => phrase != action.phrase and @can_use(name, phrase))
+  replacements = usable.map(phrase => Replacement {
+    phrase,
+    times_misheard: @mishearings.of(phrase).sum(heard => @mishearings.times(phrase, heard)),
+    similar_actions: @similar_actions(name, phrase),
+  })
+
+  replacements.sorted_by(each => (each.times_misheard, each.similar_actions.size))
+}

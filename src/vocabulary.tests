@@ -150,3 +150,18 @@ test "a full record refuses a new mishearing, and still counts an old one" {
   expect home.hear(Words("7"), Words("noise")) == :familiar
   expect home.hear(Words("bed up"), Words("bed up")) == :exact
 }
+
+fn Vocabulary.proposed(self, name: Str) -> List<Text> {
+  @replacements(name).map(replacement => replacement.phrase.text)
+}
+
+test "the least risky replacement comes first, and a confused one isn't proposed" {
+  var home = tested_home()
+  home.add("blinds", ["blinds up", "call for kelp", "bed up", "open the shades", "daylight"])
+  expect home.proposed("blinds") == ["open the shades", "daylight", "call for kelp"]
+  expect home.replacements("blinds")[2].similar_actions == ["help"]
+
+  home.mishearings.record(Words("open the shades"), Words(""))
+  home.mishearings.record(Words("daylight"), Words("call for help"))
+  expect home.proposed("blinds") == ["call for kelp", "open the shades"]
+}
