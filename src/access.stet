@@ -4,6 +4,7 @@ import error
 import server/http { SignedIn }
 import server/private_rows { Private, Reader }
 import server/saved_state { Tx }
+import ./sitting { Sitting }
 import ./state { Fitting, State }
 import ./vocabulary { Vocabulary }
 
@@ -42,6 +43,10 @@ pub fn speaker(state: State, tx: Tx, id: Str) -> Participant {
 
 pub fn Participant.vocabulary(self, state: State) -> Vocabulary {
   @open(state.vocabularies.get(@reader.owner)) else Vocabulary()
+}
+
+pub fn Participant.sitting(self, state: State) -> Sitting? {
+  @open(state.sittings.get(@reader.owner))
 }
 
 fn Participant.open<T: Copy + Owned>(self, stored: Private<T>?) -> T? {

@@ -14,6 +14,7 @@ import ./access
 import ./accounts
 import ./action_routes
 import ./fitting_routes
+import ./sitting_routes
 import ./state { database }
 
 // A fitting's private rows can only be read for someone who takes part in it.
@@ -24,6 +25,7 @@ fn add_routes(edit router: http.Router<Text>) {
   accounts.add_routes(edit router)
   fitting_routes.add_routes(edit router)
   action_routes.add_routes(edit router)
+  sitting_routes.add_routes(edit router)
   router.health("/healthz", () => true)
 }
 

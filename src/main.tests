@@ -1,5 +1,6 @@
 // These tests run the real server on a simulated network, disk and clock.
 import json
+import tasks
 import server/access_test { Customer }
 import server/request_search
 import server/scenarios { Reply, TestClient, anonymous, as_user, day, kill, start, wait }
@@ -146,6 +147,122 @@ test "an action that makes no sense is refused" with scenarios {
   })
 }
 
+fn start_sitting(client: TestClient, fitting: Str, max_prompts: Int) -> Reply {
+  client.post("{fitting}/sitting", json.object().put("max_prompts", max_prompts).finish())
+}
+
+// Answers the prompt that's in the reply `prompted`.
+fn answer(client: TestClient, fitting: Str, prompted: Reply, heard: Str) -> Reply {
+  body = json.object().put("prompt", prompted.text_at("prompt.id")).put("heard", heard).finish()
+  client.post("{fitting}/sitting/answers", body)
+}
+
+// Runs a sitting to its end, and returns the phrases that were prompted.
+fn sit(
+  speaker: TestClient,
+  fitting: Str,
+  max_prompts: Int,
+  recognize: fn(Str) -> Text,
+) -> List<Text> {
+  var reply = start_sitting(speaker, fitting, max_prompts), said = List<Text>()
+  while reply.json_at("prompt") != "null" {
+    phrase = reply.text_at("prompt.phrase")
+    reply = answer(speaker, fitting, reply, recognize(phrase))
+    said.push(phrase)
+  }
+
+  said
+}
+
+test "a sitting stops at the chosen number, even if the installer adds work" with scenarios {
+  with_server(() => {
+    (sam, ida, fitting) = set_up_home()
+    first = start_sitting(sam, fitting, 2)
+    second = answer(sam, fitting, first, "Bed up.")
+    expect second.text_at("outcome") == "exact"
+    _ = put_action(ida, fitting, "fan", 1, ["fan on"])
+    expect start_sitting(sam, fitting, 50).text_at("error") == "sitting_open"
+
+    last = answer(sam, fitting, second, "")
+    expect last.text_at("ended") == "limit_reached" and last.json_at("prompt") == "null"
+    expect answer(sam, fitting, second, "").text_at("error") == "sitting_ended"
+    expect ida.get("{fitting}/sitting").int_at("prompts_given") == 2
+  })
+}
+
+test "only the speaker starts, answers or stops a sitting" with scenarios {
+  with_server(() => {
+    (sam, ida, fitting) = set_up_home()
+    expect start_sitting(ida, fitting, 5).status() == 403
+    for size in [0, 101] { expect start_sitting(sam, fitting, size).status() == 400 }
+
+    first = start_sitting(sam, fitting, 5)
+    expect answer(ida, fitting, first, "bed up").status() == 403
+    expect answer(sam, fitting, first, "a".repeat(401)).status() == 400
+    expect ida.post("{fitting}/sitting/stop", "").status() == 403
+    expect sam.post("{fitting}/sitting/stop", "").text_at("ended") == "stopped"
+
+    // A prompt from an earlier sitting can't be answered in a later one.
+    expect start_sitting(sam, fitting, 5).status() == 201
+    expect answer(sam, fitting, first, "bed up").text_at("error") == "wrong_prompt"
+  })
+}
+
+test "a confusion is reported, and its replacement retests only the phrases at risk"
+    with scenarios {
+  with_server(() => {
+    (sam, ida, fitting) = set_up_home()
+    _ = sit(sam, fitting, 20, said => said.replace("blinds", "bed"))
+    expect sam.get("{fitting}/sitting").json_at("needs_replacement") == `["bed","blinds"]`
+    blinds = ida.get("{fitting}/actions/blinds")
+    expect blinds.json_at("mishearings") == `[{"heard":"bed up","times":1}]`
+
+    _ = choose(ida, fitting, "blinds", blinds.text_at("replacements.0.phrase"))
+    expect sit(sam, fitting, 20, said => said) == ["bed up", "open the shades", "bed up", "bed up"]
+  })
+}
+
+test "of two answers to one prompt at once, only one counts" with scenarios {
+  with_server(() => {
+    (sam, _, fitting) = set_up_home()
+    first = start_sitting(sam, fitting, 5)
+    statuses = simulate(only: [], () => {
+      tasks.map_index(2, _ => answer(sam, fitting, first, "bed up").status())
+    })
+
+    expect statuses.sorted() == [200, 409]
+    expect sam.get("{fitting}/sitting").int_at("prompts_given") == 2
+  })
+}
+
+test "an answer that races a change of phrase doesn't count for the new phrase" with scenarios {
+  with_server(() => {
+    (sam, ida, fitting) = set_up_home()
+    first = start_sitting(sam, fitting, 5)
+    statuses = simulate(only: [], () => tasks.map_index(2, turn => {
+      if turn == 0 { return answer(sam, fitting, first, "bed up").status() }
+      choose(ida, fitting, "bed", "sit me upright").status()
+    }))
+
+    expect statuses == [200, 200]
+    expect sam.get("{fitting}/actions/bed").int_at("repeats_due") == 1
+  })
+}
+
+test "whatever fails, an acknowledged answer is kept and a retry counts once" with scenarios {
+  with_server(() => {
+    (sam, _, fitting) = set_up_home()
+    first = start_sitting(sam, fitting, 5)
+    keyed = sam.with_header("idempotency-key", "first answer")
+    reply = simulate(() => answer(keyed, fitting, first, "bet up"))
+    if reply.end is :status(200) { expect sam.get("{fitting}/actions/bed").contains("bet up") }
+
+    expect answer(keyed, fitting, first, "bet up").text_at("outcome") == "misheard"
+    expect sam.get("{fitting}/actions/bed").int_at("mishearings.0.times") == 1
+    expect sam.get("{fitting}/sitting").int_at("prompts_given") == 2
+  })
+}
+
 test "an old session needs the password to delete the account" with scenarios {
   with_server(() => {
     sam = sign_up("sam")
@@ -163,6 +280,8 @@ fn set_up_customer(name: Str) -> Customer {
   _ = hire(speaker, fitting, installer.name)
   _ = put_action(installer, fitting, "{name}-bed", 6, ["{name} bed up", "{name} sit me upright"])
   _ = choose(installer, fitting, "{name}-bed", "{name} sit me upright")
+  _ = put_action(installer, fitting, "{name}-help", 9, ["help {name}", "emergency", "nurse"])
+  _ = sit(speaker, fitting, 2, said => "{said} now")
   Customer {
     people: [speaker, installer],
     leavers: [

@@ -2,6 +2,7 @@
 import server/private_rows { Private }
 import server/saved_state { Tx }
 import server/store
+import ./sitting { Sitting }
 import ./vocabulary { Vocabulary }
 
 pub const max_fittings_per_speaker = 20
@@ -32,6 +33,7 @@ pub FittingIndexes is store.Indexes<Text, Fitting> {
 pub type State {
   pub fittings: store.Table<Text, Fitting, store.InMemory, FittingIndexes> = store.Table(),
   pub vocabularies: store.Table<Text, Private<Vocabulary>> = store.Table(),
+  pub sittings: store.Table<Text, Private<Sitting>> = store.Table(),  // Only the latest is kept.
 }
 
 pub State is store.Tables
@@ -40,9 +42,10 @@ pub const database = saved_state.Database<State>.new()
 
 pub fn State.remove_fitting(edit self, id: Str) {
   // A new table won't compile until it's listed here.
-  State { fittings: _, vocabularies: _ } = self
+  State { fittings: _, vocabularies: _, sittings: _ } = self
   @fittings.remove(id)
   @vocabularies.remove(id)
+  @sittings.remove(id)
 }
 
 // Deletes a removed member's fittings, and takes them off those that they were installing. The
@@ -55,12 +58,17 @@ pub fn State.remove_member(edit self, edit tx: Tx, _member_id: Str) {
   }
 }
 
+fn State.has_speaker(self, id: Str, member_id: Str) -> Bool {
+  @fittings.get(id) is some(fitting) and fitting.speaker.id == member_id
+}
+
 pub State is saved_state.Stored {
   keeps_members = true
 
   // This runs after every change, whichever route made it. If a rule is broken, nothing is saved.
   fn rules(before: State, after: State, edit tx: Tx) {
-    State { fittings, vocabularies } = after  // A new table won't compile until it's listed here.
+    // A new table won't compile until it's listed here.
+    State { fittings, vocabularies, sittings } = after
 
     keeps_speaker = fittings.all_changes(before.fittings, (_, was, now) => match (was, now) {
       (some(earlier), some(later)) => earlier.speaker == later.speaker
@@ -83,6 +91,10 @@ pub State is saved_state.Stored {
     })
 
     tx.guard_rule("only the speaker and the installer change the actions", by_participant)
+
+    speaker_sits =
+      sittings.all_changes(before.sittings, (id, _, _) => before.has_speaker(id, tx.user_id))
+    tx.guard_rule("only the speaker starts a sitting or answers in one", speaker_sits)
 
     within_quota = fittings.count_by(it => it.speaker, tx.user_id) <= max_fittings_per_speaker
     tx.guard_rule("a speaker's quota", within_quota, message: "You have too many fittings.")

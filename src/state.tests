@@ -47,6 +47,15 @@ test "only the speaker and the installer change the actions" {
   expect not is_allowed(each("bo", ""), add_vocabulary)
 }
 
+fn add_sitting(edit state: State) {
+  state.sittings.put("home", Private("home", Sitting.start(5, Vocabulary(), "prompt")))
+}
+
+test "only the speaker starts a sitting or answers in one" {
+  expect is_allowed("sam", add_sitting)
+  expect not is_allowed(each("ida", "bo", ""), add_sitting)
+}
+
 test "a speaker has at most 20 fittings" {
   expect is_allowed("sam", state => for i in 1..20 { state.fittings.put("{i}", fitting_of("sam")) })
   expect not is_allowed("sam", state => {
@@ -58,7 +67,8 @@ test "a removed member's fittings are deleted, and nobody else's are" {
   var state = sample_state(), tx = saved_state.fake_tx("sam", Moment.epoch())
   state.fittings.put("other", fitting_of("bo"))
   add_vocabulary(edit state)
+  add_sitting(edit state)
   state.remove_member(edit tx, "sam")
   expect state.fittings.all().keys() == ["other"]
-  expect state.vocabularies.size() == 0
+  expect state.vocabularies.size() == 0 and state.sittings.size() == 0
 }
