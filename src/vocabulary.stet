@@ -214,6 +214,7 @@ pub type Status = testing | passed | confused | unreliable
 
 pub fn Vocabulary.status(self, name: Str) -> Status {
   require @actions.has(name)
+  claim (result is :passed) == @has_passed(name)
 
   action = @actions[name]
   if @is_confused(name, action.phrase) { return :confused }
@@ -224,8 +225,26 @@ pub fn Vocabulary.status(self, name: Str) -> Status {
   if action.test.repeats_due > 0 { :testing } else { :passed }
 }
 
+pub spec fn Vocabulary.has_passed(self, name: Str) -> Bool {
+  @actions.get(name) is some(action)
+    and action.test.repeats_due == 0
+    and action.test.misses < 3
+    and not @mishearings.is_hopeless(action.phrase)
+    and @is_distinct(name, action.phrase)
+}
+
+spec fn Vocabulary.is_distinct(self, name: Str, phrase: Words) -> Bool {
+  every other: Text, transcript: Words {
+    if other != name and @phrase_of(other) is some(rival) {
+      not (@mishearings.can_mean(transcript, phrase) and @mishearings.can_mean(transcript, rival))
+    }
+  }
+}
+
 // Whether some transcript could mean both `phrase` and an action other than `name`.
 fn Vocabulary.is_confused(self, name: Str, phrase: Words) -> Bool {
+  claim result == not @is_distinct(name, phrase)
+
   @actions.any((other_name, other) => {
     other_name != name and @mishearings.shared_transcript(phrase, other.phrase) is not none
   })

@@ -1,0 +1,104 @@
+// The list of commands that a fitting ends with.
+import error
+import server/store
+import ./mishearings { Mishearings }
+import ./vocabulary { Cost, Vocabulary }
+import ./words { Words }
+
+// `triggers` are the transcripts that should run the action.
+pub data Command {
+  action: Text,
+  cost: Cost,
+  phrase: Words,
+  triggers: List<Words>,
+  needs_confirmation: Bool,
+}
+
+pub type CommandList { pub readonly commands: List<Command> }
+  // **One meaning.** No transcript triggers two commands.
+  // allow(slow-guard): a list has at most 100 commands, and is only read back from our own store.
+  claim every i in 0..@commands.size, j in 0..i {
+    every trigger in @commands[i].triggers { not @commands[j].triggers.has(trigger) }
+  }
+
+pub CommandList is Equal
+pub CommandList is store.Row
+
+table needs_confirmation(cost: Cost, resembles_another: Bool) -> Bool {
+  8..=10 | _    => true
+  4..=7  | true => true
+  _      | _    => false
+}
+
+// The list that the speaker could approve now. There's none until every action has passed.
+pub fn draft(home: Vocabulary) -> CommandList {
+  claim succeeds
+    == (home.actions.size > 0 and every name, _ in home.actions { home.has_passed(name) })
+
+  // Each action has one command, with its own phrase and cost.
+  claim if succeeds {
+    result.commands.map(command => command.action) == home.actions.keys()
+  }
+
+  claim if succeeds {
+    every command in result.commands {
+      home.actions.get(command.action) is some(action)
+        and command.phrase == action.phrase
+        and command.cost == action.cost
+    }
+  }
+
+  // A command is triggered by its phrase, and otherwise only by what that phrase was heard as.
+  claim if succeeds {
+    every command in result.commands {
+      command.triggers.has(command.phrase)
+        and every trigger in command.triggers { home.mishearings.can_mean(trigger, command.phrase) }
+    }
+  }
+
+  // **No known confusion.** Nothing that was ever recorded for one phrase, even once, is another's
+  // phrase or was recorded for it.
+  claim if succeeds {
+    every i in 0..result.commands.size, j in 0..i, transcript: Words {
+      not (home.mishearings.can_mean(transcript, result.commands[i].phrase)
+        and home.mishearings.can_mean(transcript, result.commands[j].phrase))
+    }
+  }
+
+  // **Costly actions ask first.**
+  claim if succeeds {
+    every command in result.commands {
+      if command.cost >= 8 { command.needs_confirmation }
+    }
+  }
+
+  if home.actions.is_empty() or home.actions.any((name, _) => home.status(name) is not :passed) {
+    fail error.conflict("there's no list until every action has passed its test", code: "not_ready")
+  }
+
+  // Each phrase is compared with every other, so its profile is only worked out once.
+  profiles = home.actions.map((name, action) => (name, home.mishearings.profile(action.phrase)))
+  commands = home.actions.keys().map(name => {
+    action = home.actions[name]
+    own = home.mishearings.profile(action.phrase)
+    resembles_another = profiles.any(((other, profile)) => other != name and own.resembles(profile))
+    Command {
+      action: name,
+      cost: action.cost,
+      phrase: action.phrase,
+      triggers: triggers(home.mishearings, action.phrase),
+      needs_confirmation: needs_confirmation(action.cost, resembles_another),
+    }
+  })
+
+  CommandList { commands }
+}
+
+// A mishearing only becomes a trigger once it has recurred. One that came once may have been noise.
+fn triggers(mishearings: Mishearings, phrase: Words) -> List<Words> {
+  claim result.has(phrase)
+  claim every trigger in result { mishearings.can_mean(trigger, phrase) }
+
+  mishearings.transcripts(phrase)
+    .filter(transcript => transcript == phrase or mishearings.times(phrase, transcript) >= 2)
+}
