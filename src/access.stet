@@ -5,7 +5,7 @@ import server/http { SignedIn }
 import server/private_rows { Private, Reader }
 import server/saved_state { Tx }
 import ./sitting { Sitting }
-import ./state { Fitting, State }
+import ./state { Approval, Fitting, State }
 import ./vocabulary { Vocabulary }
 
 // The speaker or the installer of one fitting.
@@ -47,6 +47,10 @@ pub fn Participant.vocabulary(self, state: State) -> Vocabulary {
 
 pub fn Participant.sitting(self, state: State) -> Sitting? {
   @open(state.sittings.get(@reader.owner))
+}
+
+pub fn Participant.approval(self, state: State) -> Approval? {
+  @open(state.approvals.get(@reader.owner))
 }
 
 fn Participant.open<T: Copy + Owned>(self, stored: Private<T>?) -> T? {

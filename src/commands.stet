@@ -102,3 +102,18 @@ fn triggers(mishearings: Mishearings, phrase: Words) -> List<Words> {
   mishearings.transcripts(phrase)
     .filter(transcript => transcript == phrase or mishearings.times(phrase, transcript) >= 2)
 }
+
+pub data Confusion { actions: List<Text>, transcript: Words }
+
+// The pairs of commands that sittings have confused since this list was drafted.
+pub fn CommandList.confusions(self, mishearings: Mishearings) -> List<Confusion> {
+  var found = List<Confusion>()
+  for at, later in @commands {
+    for earlier in @commands[..at] {
+      transcript = mishearings.shared_transcript(earlier.phrase, later.phrase) else continue
+      found.push(Confusion { actions: [earlier.action, later.action], transcript })
+    }
+  }
+
+  found
+}

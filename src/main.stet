@@ -13,6 +13,7 @@ import server/saved_state
 import ./access
 import ./accounts
 import ./action_routes
+import ./approval_routes
 import ./fitting_routes
 import ./sitting_routes
 import ./state { database }
@@ -26,6 +27,7 @@ fn add_routes(edit router: http.Router<Text>) {
   fitting_routes.add_routes(edit router)
   action_routes.add_routes(edit router)
   sitting_routes.add_routes(edit router)
+  approval_routes.add_routes(edit router)
   router.health("/healthz", () => true)
 }
 

@@ -2,6 +2,7 @@
 import server/private_rows { Private }
 import server/saved_state { Tx }
 import server/store
+import ./commands { CommandList }
 import ./sitting { Sitting }
 import ./vocabulary { Vocabulary }
 
@@ -19,6 +20,9 @@ pub fn Fitting.includes(self, member_id: Str) -> Bool {
   @speaker.id == member_id or (@installer is some(installer) and installer.id == member_id)
 }
 
+// This stays in force, whatever happens to the actions, until the speaker approves another list.
+pub data Approval { list: CommandList, approved_at: Moment }
+
 pub data FittingIndexes { speaker: store.Index<Text>, participant: store.Index<Text> }
 
 pub FittingIndexes is store.Indexes<Text, Fitting> {
@@ -34,6 +38,7 @@ pub type State {
   pub fittings: store.Table<Text, Fitting, store.InMemory, FittingIndexes> = store.Table(),
   pub vocabularies: store.Table<Text, Private<Vocabulary>> = store.Table(),
   pub sittings: store.Table<Text, Private<Sitting>> = store.Table(),  // Only the latest is kept.
+  pub approvals: store.Table<Text, Private<Approval>> = store.Table(),
 }
 
 pub State is store.Tables
@@ -42,10 +47,11 @@ pub const database = saved_state.Database<State>.new()
 
 pub fn State.remove_fitting(edit self, id: Str) {
   // A new table won't compile until it's listed here.
-  State { fittings: _, vocabularies: _, sittings: _ } = self
+  State { fittings: _, vocabularies: _, sittings: _, approvals: _ } = self
   @fittings.remove(id)
   @vocabularies.remove(id)
   @sittings.remove(id)
+  @approvals.remove(id)
 }
 
 // Deletes a removed member's fittings, and takes them off those that they were installing. The
@@ -68,7 +74,7 @@ pub State is saved_state.Stored {
   // This runs after every change, whichever route made it. If a rule is broken, nothing is saved.
   fn rules(before: State, after: State, edit tx: Tx) {
     // A new table won't compile until it's listed here.
-    State { fittings, vocabularies, sittings } = after
+    State { fittings, vocabularies, sittings, approvals } = after
 
     keeps_speaker = fittings.all_changes(before.fittings, (_, was, now) => match (was, now) {
       (some(earlier), some(later)) => earlier.speaker == later.speaker
@@ -95,6 +101,10 @@ pub State is saved_state.Stored {
     speaker_sits =
       sittings.all_changes(before.sittings, (id, _, _) => before.has_speaker(id, tx.user_id))
     tx.guard_rule("only the speaker starts a sitting or answers in one", speaker_sits)
+
+    speaker_approves =
+      approvals.all_changes(before.approvals, (id, _, _) => before.has_speaker(id, tx.user_id))
+    tx.guard_rule("only the speaker changes the approved list", speaker_approves)
 
     within_quota = fittings.count_by(it => it.speaker, tx.user_id) <= max_fittings_per_speaker
     tx.guard_rule("a speaker's quota", within_quota, message: "You have too many fittings.")

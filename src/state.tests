@@ -1,5 +1,8 @@
 // These tests break each rule in `State.rules` on purpose. The routes never do, so nothing else
 // would notice if a rule were weakened or removed.
+import error
+import ./commands
+import ./words { Words }
 
 fn person(name: Str) -> Person { Person { id: name, name } }
 
@@ -12,7 +15,7 @@ fn sample_state() -> State {
   state
 }
 
-fn is_allowed(user_id: Str, make_edit: fn(edit State)) -> Bool {
+fn is_allowed(user_id: Str, make_edit: fn(edit State) fails error.Error) -> Bool {
   before = sample_state()
   var after = copy before, tx = saved_state.fake_tx(user_id, Moment.epoch())
   make_edit(edit after)
@@ -56,6 +59,19 @@ test "only the speaker starts a sitting or answers in one" {
   expect not is_allowed(each("ida", "bo", ""), add_sitting)
 }
 
+fn add_approval(edit state: State) {
+  var home = Vocabulary()
+  home.put_action("fan", 1, [Words("fan on")])
+  _ = home.hear(Words("fan on"), Words("fan on"))
+  approval = Approval { list: commands.draft(home), approved_at: Moment.epoch() }
+  state.approvals.put("home", Private("home", approval))
+}
+
+test "only the speaker changes the approved list" {
+  expect is_allowed("sam", add_approval)
+  expect not is_allowed(each("ida", "bo", ""), add_approval)
+}
+
 test "a speaker has at most 20 fittings" {
   expect is_allowed("sam", state => for i in 1..20 { state.fittings.put("{i}", fitting_of("sam")) })
   expect not is_allowed("sam", state => {
@@ -68,7 +84,10 @@ test "a removed member's fittings are deleted, and nobody else's are" {
   state.fittings.put("other", fitting_of("bo"))
   add_vocabulary(edit state)
   add_sitting(edit state)
+  add_approval(edit state)
   state.remove_member(edit tx, "sam")
   expect state.fittings.all().keys() == ["other"]
-  expect state.vocabularies.size() == 0 and state.sittings.size() == 0
+  expect state.vocabularies.size() == 0
+    and state.sittings.size() == 0
+    and state.approvals.size() == 0
 }
