@@ -1,3 +1,5 @@
+import ./sitting { Sitting }
+
 fn Vocabulary.say(edit self, phrase: Str, transcripts: [Str]) {
   for heard in transcripts { _ = @hear(Words(phrase), Words(heard)) }
 }
@@ -47,4 +49,109 @@ test "a near miss is enough to make a middling action ask first" {
   for phrase in ["open the shades", "bed up"] { home.say(phrase, [phrase, phrase, phrase]) }
 
   expect draft(home).commands[0].needs_confirmation
+}
+
+// The rest of this file runs whole fittings at random, and checks them against a diary that it
+// keeps for itself.
+const phrases: List<Text> = [
+  "bed up", "blinds up", "open the shades", "open the gates", "fan", "help",
+]
+
+const noises: List<Text> = ["", "bet up", "hello", "van"]
+
+type Slot = Int where 0 <= it < 3
+type PhraseAt = Int where 0 <= it < 6
+type TranscriptAt = Int where 0 <= it < 10
+type Step = put(Slot, PhraseAt) | remove(Slot) | retest(Slot) | hear_right | hear(TranscriptAt)
+
+// `streaks` counts each phrase's good hearings since its last miss, or since a phrase that sounds
+// like it came or went.
+data Diary { answers: List<(Text, Text)> = [], streaks: Map<Text, Int> = Map() }
+
+fn Diary.note_answer(edit self, said: Str, heard: Str) {
+  is_good = heard == said
+    or (heard != "" and @answers.any(answer => answer.0 == said and answer.1 == heard))
+  @streaks[said] = if is_good { (@streaks.get(said) else 0) + 1 } else { 0 }
+  @answers.push((said, heard))
+}
+
+fn Diary.note_change(edit self, before: Vocabulary, after: Vocabulary) {
+  for phrase in phrases {
+    if is_in_use(before, phrase) == is_in_use(after, phrase) { continue }
+    for other in phrases {
+      if sound_alike(phrase, other) { @streaks[other] = 0 }
+    }
+  }
+}
+
+fn is_in_use(home: Vocabulary, phrase: Str) -> Bool {
+  home.actions.any((_, action) => action.phrase.text == phrase)
+}
+
+fn sound_alike(one: Str, other: Str) -> Bool { Words(one).sound().is_like(Words(other).sound()) }
+
+// Runs a sitting of one prompt. With no `heard`, the recognizer gets it right. Returns false if
+// there was nothing to test.
+fn speak(edit home: Vocabulary, edit diary: Diary, heard: Text?) -> Bool {
+  var latest = Sitting.start(1, home, "id")
+  prompt = latest.prompt() else return false
+  transcript = heard else prompt.phrase.text
+  _ = latest.answer(edit home, prompt.id, Words(transcript), "next")
+  diary.note_answer(prompt.phrase.text, transcript)
+  true
+}
+
+fn take_step(edit home: Vocabulary, edit diary: Diary, step: Step) {
+  match step {
+    :put(slot, at) => home.put_action("a{slot}", 5, [Words(phrases[at])])
+    :remove(slot) => home.remove_action("a{slot}")
+    :retest(slot) => home.retest("a{slot}")
+    :hear_right => _ = speak(edit home, edit diary, none)
+    :hear(at) => _ = speak(edit home, edit diary, (phrases + noises)[at])
+  }
+}
+
+fn check_list(list: CommandList, diary: Diary) {
+  for transcript in (phrases + noises).filter(each => each != "") {
+    sources = list.commands.filter(command => {
+      command.phrase.text == transcript or diary.answers.has((command.phrase.text, transcript))
+    })
+
+    expect sources.size <= 1
+    for command in list.commands {
+      if command.triggers.has(Words(transcript)) { expect sources == [command] }
+    }
+  }
+
+  for command in list.commands {
+    said = command.phrase.text
+    has_rival =
+      list.commands.any(other => other != command and sound_alike(said, other.phrase.text))
+    was_misheard = diary.answers.any(answer => answer.0 == said and answer.1 != said)
+    expect (diary.streaks.get(said) else 0) >= if has_rival or was_misheard { 3 } else { 1 }
+    if has_rival { expect command.needs_confirmation }
+  }
+}
+
+test "whatever happens in a fitting, its list is tested and unambiguous" (steps: List<Step>) {
+  var home = Vocabulary(), diary = Diary {}
+  for step in steps {
+    before = copy home
+    take_step(edit home, edit diary, step) catch error.Error { status: 404 | 409, .. } {
+      expect home == before
+    }
+
+    diary.note_change(before, home)
+    check_list(draft(home) catch error.Error { status: 409, .. } { continue }, diary)
+  }
+
+  // On a good day the tests come to an end, with a list or with a phrase to replace.
+  var prompts = 0
+  while speak(edit home, edit diary, none) {
+    prompts += 1
+    expect prompts <= 3 * home.actions.size
+  }
+
+  needs_replacement = home.actions.any((name, _) => home.status(name) is :confused | :unreliable)
+  if not needs_replacement and not home.actions.is_empty() { check_list(draft(home), diary) }
 }

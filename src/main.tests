@@ -328,6 +328,38 @@ test "an approved list outlasts later changes, and shows any confusion found sin
   })
 }
 
+test "a dismissed installer gets 404 from every route, even with a valid request" with scenarios {
+  with_server(() => {
+    (sam, ida, fitting) = set_up_home()
+    _ = sit(sam, fitting, 20, said => said)
+    draft = sam.get("{fitting}/draft")
+    _ = approve(sam, fitting, draft)
+    _ = sam.delete("{fitting}/installer")
+    expect ida.get("{fitting}/draft").status() == 404
+      and approve(ida, fitting, draft).status() == 404
+
+    _ = sam.post("{fitting}/actions/bed/retest", "")
+    prompted = start_sitting(sam, fitting, 5)
+    replies = [
+      ida.get("{fitting}/actions"),
+      ida.get("{fitting}/actions/bed"),
+      ida.get("{fitting}/sitting"),
+      ida.get("{fitting}/approval"),
+      put_action(ida, fitting, "fan", 1, ["fan on"]),
+      choose(ida, fitting, "bed", "sit me upright"),
+      ida.post("{fitting}/actions/bed/retest", ""),
+      ida.delete("{fitting}/actions/bed"),
+      start_sitting(ida, fitting, 5),
+      answer(ida, fitting, prompted, "bed up"),
+      ida.post("{fitting}/sitting/stop", ""),
+      hire(ida, fitting, "ida"),
+      ida.delete("{fitting}/installer"),
+      ida.delete(fitting),
+    ]
+    expect replies.all(reply => reply.status() == 404)
+  })
+}
+
 test "an old session needs the password to delete the account" with scenarios {
   with_server(() => {
     sam = sign_up("sam")
@@ -343,11 +375,15 @@ fn set_up_customer(name: Str) -> Customer {
   installer = sign_up("{name}-installer")
   fitting = create_fitting(speaker)
   _ = hire(speaker, fitting, installer.name)
-  _ = put_action(installer, fitting, "{name}-bed", 6, ["{name} bed up", "{name} sit me upright"])
-  _ = choose(installer, fitting, "{name}-bed", "{name} sit me upright")
-  _ = put_action(installer, fitting, "{name}-help", 9, ["help {name}", "emergency", "nurse"])
+  _ = put_action(installer, fitting, "bed", 6, ["{name} bed up", "{name} sit me upright"])
+  _ = choose(installer, fitting, "bed", "{name} sit me upright")
+  _ = put_action(installer, fitting, "help", 9, ["help {name}", "emergency", "nurse"])
   _ = sit(speaker, fitting, 20, said => "{said} now")
   _ = approve(speaker, fitting, speaker.get("{fitting}/draft"))
+
+  // This leaves a prompt waiting, so that there's one to answer.
+  _ = installer.post("{fitting}/actions/bed/retest", "")
+  _ = start_sitting(speaker, fitting, 2)
   Customer {
     people: [speaker, installer],
     leavers: [
