@@ -31,9 +31,9 @@ fn is_spoken(char: Char) -> Bool {
 fn is_accent(char: Char) -> Bool { unicode.category(char) is :nonspacing_mark }
 
 // A rough guess at how some words sound, from their English spelling.
-pub type Sound { units: List<Char> }
+pub type Sound { units: List<u8> } where units.size <= max_sounds
 
-// A command is a few words, so only this much is compared. That bounds the cost of a comparison.
+// A command is a few words, so only this much is compared. It has to fit the bits of a u64.
 const max_sounds = 64
 
 // These are applied in order.
@@ -58,15 +58,22 @@ pub fn Words.sound(self) -> Sound {
   var spelling = unicode.nfd(@text)
   for (written, spoken) in respellings { spelling = spelling.replace(written, spoken) }
 
-  var units = List<Char>()
+  var units = List<u8>()
   for char in spelling.chars {
     if char == ' ' or is_accent(char) { continue }
-    units.push(if char is 'a' | 'e' | 'i' | 'o' | 'u' | 'y' { 'a' } else { char })
+    units.push(unit_for(char))
   }
 
   units.dedup()
   units.truncate(max_sounds)
   Sound { units }
+}
+
+// Letters outside ASCII share the upper 128 values, which keeps most of any one alphabet apart.
+fn unit_for(char: Char) -> u8 {
+  if char is 'a' | 'e' | 'i' | 'o' | 'u' | 'y' { return 'a' }
+  code = Int(char)
+  u8(if code < 128 { code } else { 128 + code % 128 })
 }
 
 // Two sounds are alike if changing at most two fifths of the longer one gives the other.
@@ -76,20 +83,29 @@ pub fn Sound.is_like(self, other: Sound) -> Bool {
     and edit_distance(@units, other.units) <= allowed
 }
 
-// The fewest insertions, deletions and substitutions that turn one list into the other.
-fn edit_distance(from: [Char], to: [Char]) -> Int {
-  var row = List.filled_by(to.size + 1, count => Int(count))
-  for done, unit in from {
-    var diagonal = done, left = done + 1
-    for at, wanted in to {
-      above = row[at + 1]
-      left = min(min(left, above) + 1, diagonal + if unit == wanted { 0 } else { 1 })
-      row[at + 1] = left
-      diagonal = above
-    }
+// The fewest insertions, deletions and substitutions that turn one list into the other. This is
+// Myers's bit-vector algorithm: a column of the usual table is held as the rows where it rises and
+// the rows where it falls. A draft of the largest list makes about 200,000 of these comparisons.
+fn edit_distance(from: [u8], to: [u8]) -> Int {
+  require from.size <= max_sounds
 
-    row[0] = done + 1
+  if from.is_empty() { return to.size }
+  var rows_with: [u64; 256] = [0; 256]
+  for row, unit in from { rows_with[unit] |= u64(1) << row }
+
+  last_row = from.size - 1
+  var rises = u64.max_value(), falls: u64 = 0, distance: Int = from.size
+  for unit in to {
+    matches = rows_with[unit] | falls
+    same_as_diagonal = (((matches & rises) +% rises) ^ rises) | matches
+    gains = falls | ~(same_as_diagonal | rises)
+    losses = rises & same_as_diagonal
+    distance += Int((gains >> last_row) & 1) - Int((losses >> last_row) & 1)
+
+    gains_above = (gains <<% 1) | 1
+    rises = (losses <<% 1) | ~(same_as_diagonal | gains_above)
+    falls = gains_above & same_as_diagonal
   }
 
-  row[to.size]
+  distance
 }

@@ -1,3 +1,5 @@
+import random
+
 test "case, punctuation and spacing make no difference" {
   expect Words("  Lights,\tON! ").text == "lights on"
   expect Words("Don’t stop") == Words("dont stop")
@@ -29,6 +31,7 @@ test "phrases that are far apart don't" {
   expect not are_alike("call for help", "lights on")
   expect not are_alike("unlock the door", "raise the bed")
   expect not are_alike("television", "bed up")
+  expect not are_alike("включи свет", "открой дверь")
   expect not are_alike("bed up", "")
 }
 
@@ -46,16 +49,27 @@ test "likeness goes both ways, and words sound like themselves" (one: Text, othe
   expect are_alike(one, one)
 }
 
-fn slow_distance(from: [Char], to: [Char]) -> Int {
-  if from.is_empty() or to.is_empty() { return from.size + to.size }
-  substituted = slow_distance(from[1..], to[1..]) + if from[0] == to[0] { 0 } else { 1 }
-  min(substituted, 1 + min(slow_distance(from[1..], to), slow_distance(from, to[1..])))
+fn plain_distance(from: [u8], to: [u8]) -> Int {
+  var above = List.filled_by(to.size + 1, count => Int(count))
+  for done, unit in from {
+    var row: List<Int> = [done + 1]
+    for at, wanted in to {
+      substituted = above[at] + if unit == wanted { 0 } else { 1 }
+      row.push(min(substituted, 1 + min(row[at], above[at + 1])))
+    }
+
+    above = row
+  }
+
+  above[to.size]
 }
 
-type Letter = Char where it is 'a'..='c'
-type Letters = List<Letter> where it.size <= 6
-
-test "the edit distance matches its definition" (one: Letters, other: Letters) {
-  (from, to) = (one.map(letter => Char(letter)), other.map(letter => Char(letter)))
-  expect edit_distance(from, to) == slow_distance(from, to)
+test "the edit distance matches the plain one, at every length" (seed: u32) {
+  var rng = random.new(seed)
+  alphabet = 2 + rng.below(4)
+  for size in 0..=max_sounds {
+    from = List.filled_by(size, _ => u8(rng.below(alphabet)))
+    to = List.filled_by(rng.below(max_sounds + 1), _ => u8(rng.below(alphabet)))
+    expect edit_distance(from, to) == plain_distance(from, to)
+  }
 }
