@@ -94,11 +94,23 @@ pub fn Mishearings.shared_transcript(self, one: Words, other: Words) -> Words? {
     }
   }
 
-  others = @transcripts(other)
-  @transcripts(one).first_where(transcript => others.has(transcript))
+  // Every answer runs this on every pair of actions, so it copies nothing until it has a match.
+  if @is_transcript_of(one, other) { return one }
+  if @is_transcript_of(other, one) { return other }
+  others = try @by_phrase.get(other)
+  for heard, _ in try @by_phrase.get(one) {
+    if others.has(heard) and not heard.is_silence() { return heard }
+  }
+
+  none
+}
+
+fn Mishearings.is_transcript_of(self, transcript: Words, phrase: Words) -> Bool {
+  transcript == phrase
+    or (not transcript.is_silence() and @by_phrase.get(phrase)?.has(transcript) == true)
 }
 
 // Whether `heard` could be taken for `phrase`, because it has come from it or sounds like it.
 pub fn Mishearings.is_mistakable(self, heard: Words, phrase: Words) -> Bool {
-  @transcripts(phrase).has(heard) or heard.sound().is_like(phrase.sound())
+  @is_transcript_of(heard, phrase) or heard.sound().is_like(phrase.sound())
 }

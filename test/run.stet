@@ -1,7 +1,8 @@
-// Checks the built server, on real sockets and files. It runs in an empty folder, with the
-// program's path in PROGRAM, a free port in PORT, and its address in URL.
+// Takes the largest fitting through the built server, on real sockets and files. It runs in an
+// empty folder, with the program's path in PROGRAM, a free port in PORT, and its address in URL.
 import exec
 import json { Json }
+import random
 import settings
 import unix
 import web
@@ -9,6 +10,17 @@ import web
 data Login is Json { name: Text, password: Text }
 data Joined is Json { token: Text }
 data Created is Json { id: Text }
+data NewAction is Json { cost: Int, phrases: List<Text> }
+data Action is Json { name: Text, status: Text }
+data Actions is Json { actions: List<Action> }
+data Prompt is Json { id: Text, action: Text, phrase: Text }
+data Sitting is Json { prompt: Prompt? }
+data Answer is Json { prompt: Text, heard: Text }
+data Command is Json { action: Text, triggers: List<Text>, needs_confirmation: Bool }
+data Commands is Json { fingerprint: Text, commands: List<Command> }
+
+const action_count = 100
+const mishearings_per_phrase = 9  // A tenth would rule the phrase out.
 
 // Starts the server, and waits until it says that it's ready.
 fn start() -> exec.Child {
@@ -19,13 +31,68 @@ fn start() -> exec.Child {
   server
 }
 
+// Words like these resemble nothing, so no comparison of them ends early.
+fn gibberish(edit rng: random.Rng, size: Int) -> Text {
+  letters = "bdfgjlmnprstv0123456789".char_list()
+  var text = ""
+  for _ in 0..size { text.push_char(letters[rng.below(letters.size)]) }
+
+  text
+}
+
+// Holds sittings until no test is open. Each phrase is misheard as often as it can be, in the
+// longest transcripts, and is then heard right.
+fn sit(api: web.Client, id: Str, edit rng: random.Rng, edit misheard: Map<Text, Int>) {
+  loop {
+    var sitting = api.post_json<Sitting>("/fittings/{id}/sitting", `{"max_prompts":100}`)
+    if sitting.prompt is none { return }
+    while sitting.prompt is some(prompt) {
+      misheard.increment(prompt.phrase)
+      is_misheard = misheard[prompt.phrase] <= mishearings_per_phrase
+      heard = if is_misheard { gibberish(edit rng, 400) } else { prompt.phrase }
+      answer = json.encode(Answer { prompt: prompt.id, heard })
+      sitting = api.post_json<Sitting>("/fittings/{id}/sitting/answers", answer)
+    }
+  }
+}
+
 fn main() {
   url = settings.url("URL") else panic("URL isn't set")
-  var api = web.Client { site: web.site(url) }, server = start()
-  login = Login { name: "ann", password: "a long password" }
+  var api = web.Client { site: web.site(url) }, server = start(), rng = random.new(1)
+  login = Login { name: "sam", password: "a long password" }
   token = api.post_json<Joined>("/join", json.encode(login)).token
   api.auth = web.bearer_from_secret(copy token, url)
-  _ = api.post_json<Created>("/fittings", `{"name":"Apartment"}`)
+  id = api.post_json<Created>("/fittings", `{"name":"Apartment"}`).id
+
+  for number in 0..action_count {
+    action = NewAction { cost: 5, phrases: List.filled_by(10, _ => gibberish(edit rng, 60)) }
+    request = web.Request { method: "PUT", body: :json(json.encode(action)) }
+    _ = api.request("/fittings/{id}/actions/a{number}", request)
+  }
+
+  var misheard = Map<Text, Int>()
+  loop {
+    sit(api, id, edit rng, edit misheard)
+    failed = api.get_json<Actions>("/fittings/{id}/actions").actions
+      .filter(each => each.status != "passed")
+    if failed.is_empty() { break }
+    for action in failed {
+      if action.status != "unreliable" { panic("an action is {action.status}") }
+      _ = api.post_json<Action>("/fittings/{id}/actions/{action.name}/retest", `{}`)
+    }
+  }
+
+  _ = api.get_json<Action>("/fittings/{id}/actions/a0")
+  draft = api.get_json<Commands>("/fittings/{id}/draft")
+  if draft.commands.size != action_count { panic("the draft lacks an action") }
+  seen = json.object().put("fingerprint", draft.fingerprint).finish()
+  _ = api.post_json<Commands>("/fittings/{id}/approval", seen)
+  _ = api.request("/fittings/{id}/actions/a0", web.Request { method: "DELETE" })
+
+  // The approval is really on the disk.
+  _ = exec.stop(server, :kill, 0s)
+  server = start()
+  if api.get_json<Commands>("/fittings/{id}/approval") != draft { panic("the approval is lost") }
 
   // On Windows, :term is a kill.
   stopped = exec.stop(server, :term, 10s)
