@@ -11,14 +11,14 @@ import ./vocabulary { Vocabulary }
 // The speaker or the installer of one fitting.
 pub check Participant { reader: Reader, pub readonly fitting: Fitting }
 
+spec fn takes_part(state: State, member_id: Str, id: Str) -> Bool {
+  state.fittings.row(id) is some(fitting)
+    and (fitting.speaker.id == member_id or fitting.installer?.id == member_id)
+}
+
 // Anyone else gets 404, as if the fitting didn't exist.
 pub fn participant(state: State, member_id: Str, id: Str) -> Participant {
-  claim if succeeds {
-    result.reader.owner == id
-      and state.fittings.row(id) is some(stored)
-      and (stored.speaker.id == member_id
-        or stored.installer is some(them) and them.id == member_id)
-  }
+  claim if succeeds { takes_part(state, member_id, result.reader.owner) }
 
   fitting = error.found(state.fittings.get(id))
   if not fitting.includes(member_id) { fail error.not_found() }
@@ -26,10 +26,16 @@ pub fn participant(state: State, member_id: Str, id: Str) -> Participant {
 }
 
 pub fn viewer(state: State, caller: SignedIn<Text>, id: Str) -> Participant {
+  claim if succeeds { takes_part(state, caller.id, result.reader.owner) }
+
   participant(state, caller.id, id)
 }
 
-pub fn editor(state: State, tx: Tx, id: Str) -> Participant { participant(state, tx.user_id, id) }
+pub fn editor(state: State, tx: Tx, id: Str) -> Participant {
+  claim if succeeds { takes_part(state, tx.user_id, result.reader.owner) }
+
+  participant(state, tx.user_id, id)
+}
 
 // For a change that only the speaker may make.
 pub fn speaker(state: State, tx: Tx, id: Str) -> Participant {

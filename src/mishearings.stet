@@ -82,6 +82,11 @@ pub fn Profile.resembles(self, other: Profile) -> Bool {
 }
 
 pub fn Mishearings.resemble(self, one: Words, other: Words) -> Bool {
+  // Whatever their spelling, phrases that were really confused resemble each other.
+  claim every transcript: Words {
+    if @can_mean(transcript, one) and @can_mean(transcript, other) { result }
+  }
+
   @profile(one).resembles(@profile(other))
 }
 

@@ -60,7 +60,9 @@ pub fn State.remove_member(edit self, edit tx: Tx, _member_id: Str) {
   for id in @fittings.all_with_key(it => it.speaker, tx.user_id).keys() { @remove_fitting(id) }
 
   for id in @fittings.all_with_key(it => it.participant, tx.user_id).keys() {
-    _ = @fittings.update(id, fitting => { fitting.installer = none })
+    _ = @fittings.update(id, fitting => {
+      if fitting.installer?.id == tx.user_id { fitting.installer = none }
+    })
   }
 }
 
@@ -82,7 +84,9 @@ pub State is saved_state.Stored {
       (none, none) => true
     })
 
-    tx.guard_rule("a fitting belongs to its speaker for as long as it exists", keeps_speaker)
+    kept_keeps_speaker =
+      tx.keeps_rule("a fitting belongs to its speaker for as long as it exists", keeps_speaker)
+    proved require kept_keeps_speaker
 
     speaker_decides = fittings.all_changes(before.fittings, (_, was, now) => match (was, now) {
       (some(earlier), some(later)) => earlier.speaker.id == tx.user_id
@@ -90,21 +94,31 @@ pub State is saved_state.Stored {
       else => true
     })
 
-    tx.guard_rule("only the speaker edits a fitting, but its installer may leave", speaker_decides)
+    kept_speaker_decides = tx.keeps_rule(
+      "only the speaker edits a fitting, but its installer may leave",
+      speaker_decides,
+    )
+    proved require kept_speaker_decides
 
     by_participant = vocabularies.all_changes(before.vocabularies, (id, _, _) => {
       before.fittings.get(id) is some(fitting) and fitting.includes(tx.user_id)
     })
 
-    tx.guard_rule("only the speaker and the installer change the actions", by_participant)
+    kept_by_participant =
+      tx.keeps_rule("only the speaker and the installer change the actions", by_participant)
+    proved require kept_by_participant
 
     speaker_sits =
       sittings.all_changes(before.sittings, (id, _, _) => before.has_speaker(id, tx.user_id))
-    tx.guard_rule("only the speaker starts a sitting or answers in one", speaker_sits)
+    kept_speaker_sits =
+      tx.keeps_rule("only the speaker starts a sitting or answers in one", speaker_sits)
+    proved require kept_speaker_sits
 
     speaker_approves =
       approvals.all_changes(before.approvals, (id, _, _) => before.has_speaker(id, tx.user_id))
-    tx.guard_rule("only the speaker changes the approved list", speaker_approves)
+    kept_speaker_approves =
+      tx.keeps_rule("only the speaker changes the approved list", speaker_approves)
+    proved require kept_speaker_approves
 
     within_quota = fittings.count_by(it => it.speaker, tx.user_id) <= max_fittings_per_speaker
     tx.guard_rule("a speaker's quota", within_quota, message: "You have too many fittings.")

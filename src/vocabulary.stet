@@ -35,6 +35,13 @@ pub type Vocabulary {
   // resembles the old one or the new one starts its test again.
   claim every method { reopens_similar(old self, self) }
 
+  // **Nothing is forgotten.** No edit removes a mishearing from the record.
+  claim every method {
+    every phrase: Words, heard: Words {
+      if (old @mishearings).was_heard_as(phrase, heard) { @mishearings.was_heard_as(phrase, heard) }
+    }
+  }
+
 pub Vocabulary is Equal
 pub Vocabulary is store.Row
 
@@ -159,14 +166,7 @@ pub type Outcome = exact | familiar | misheard | silence
 // Records what the recognizer heard when the speaker said `phrase`. If the phrase was replaced
 // while he was saying it, a mishearing is still recorded, but no test moves.
 pub fn Vocabulary.hear(edit self, phrase: Words, heard: Words) -> Outcome {
-  // **Nothing is forgotten.** A mishearing is recorded, and the earlier ones are kept.
   claim if succeeds { heard == phrase or @mishearings.was_heard_as(phrase, heard) }
-  claim every said: Words, transcript: Words {
-    if (old @mishearings).was_heard_as(said, transcript) {
-      @mishearings.was_heard_as(said, transcript)
-    }
-  }
-
   claim every name: Text { @phrase_of(name) == (old self).phrase_of(name) }
 
   is_new = heard != phrase and @mishearings.times(phrase, heard) == 0
