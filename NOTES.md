@@ -22,3 +22,25 @@
 5. Every phrase in my list has passed its test, and an action that's costly to trigger by mistake
    asks me first.
 6. Only I and my installer can see or change my fitting.
+
+## Other rules
+- Case, punctuation and spacing are ignored in phrases and transcripts. "2" and "two" differ.
+- An action starts with the first of its phrases that isn't known to be confused with another
+  action's, and keeps its phrase through an edit that still lists it. If none will do, it's refused.
+- The service proposes only phrases that were listed, and never switches by itself. Those that were
+  misheard least come first, and then those that resemble fewest others.
+- Mishearings stay with their phrase for the life of the fitting, even if its action is removed. So
+  two phrases that were confused once can't be used together again.
+- A phrase that has been misheard in 10 different ways is unreliable for good.
+- Silence is a miss, but never a trigger or a confusion.
+- A new mishearing also makes three more hearings due for any phrase that it could be taken for.
+- The speaker chooses the number of prompts each time that he starts a sitting. It stays open until
+  it ends or he stops it, and only the latest is kept.
+- If a phrase is replaced while its prompt is waiting, the answer is recorded for the old phrase.
+- An installer needn't agree to be named, and may leave at any time. A fitting has one at most.
+- Deleting a speaker's account deletes his fittings. Deleting an installer's leaves them.
+- A speaker has at most 20 fittings. A fitting has at most 100 actions and 2,000 different
+  mishearings, after which an answer with a new one is refused. An action has 1 to 10 phrases of up
+  to 60 characters, a transcript up to 400 bytes, and a sitting 1 to 100 prompts.
+- An action's name is 1 to 60 lower-case letters, digits, hyphens or underscores.
+- Only the first 64 sounds of a phrase or a transcript are compared for likeness.
