@@ -65,11 +65,24 @@ spec fn reopens_similar(before: Vocabulary, after: Vocabulary) -> Bool {
   }
 }
 
+// **No needless retest.** An edit of the action `changed` leaves alone all that don't resemble it.
+spec fn spares_others(before: Vocabulary, after: Vocabulary, changed: Str) -> Bool {
+  every name: Text {
+    if name != changed and before.actions.get(name) is some(was) {
+      before.is_near(changed, was.phrase)
+        or after.is_near(changed, was.phrase)
+        or after.actions.get(name) == was
+    }
+  }
+}
+
 pub fn Vocabulary.action(self, name: Str) -> Action { error.found(@actions.get(name)) }
 
 // Adds an action or edits it. It keeps its phrase and its test if that's still a candidate, and
 // otherwise takes the first candidate that it can.
 pub fn Vocabulary.put_action(edit self, name: ActionName, cost: Cost, candidates: [Words]) {
+  claim spares_others(old self, self, name)
+
   if @actions.get(name) is some(action) and candidates.has(action.phrase) {
     @actions[name] = Action { ..action, cost, candidates }
     return
@@ -84,6 +97,8 @@ pub fn Vocabulary.put_action(edit self, name: ActionName, cost: Cost, candidates
 }
 
 pub fn Vocabulary.choose_phrase(edit self, name: Str, phrase: Words) {
+  claim spares_others(old self, self, name)
+
   action = @action(name)
   if phrase == action.phrase { return }
   if not action.candidates.has(phrase) {
@@ -95,6 +110,8 @@ pub fn Vocabulary.choose_phrase(edit self, name: Str, phrase: Words) {
 }
 
 pub fn Vocabulary.remove_action(edit self, name: Str) {
+  claim spares_others(old self, self, name)
+
   _ = @action(name)
   @change_phrase(name, none)
 }
@@ -130,15 +147,7 @@ fn Vocabulary.first_test(self, name: Str, phrase: Words) -> Test {
 // Every change of phrase goes through here. None removes the action.
 fn Vocabulary.change_phrase(edit self, name: Str, take changed: Action?) {
   claim reopens_similar(old self, self)
-
-  // **No needless retest.** Every other action is left as it was.
-  claim every other: Text {
-    if other != name and (old @actions).get(other) is some(was) {
-      (old self).is_near(name, was.phrase)
-        or @is_near(name, was.phrase)
-        or @actions.get(other) == was
-    }
-  }
+  claim spares_others(old self, self, name)
 
   var similar = List<Text>()
   if @actions.get(name) is some(was) { similar.append(@similar_actions(name, was.phrase)) }
