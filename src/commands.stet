@@ -30,6 +30,16 @@ table needs_confirmation(cost: Cost, resembles_another: Bool) -> Bool {
   _      | _    => false
 }
 
+spec fn should_trigger(mishearings: Mishearings, heard: Words, phrase: Words) -> Bool {
+  heard == phrase or (heard.text != "" and mishearings.times(phrase, heard) > 1)
+}
+
+spec fn has_rival(home: Vocabulary, command: Command) -> Bool {
+  any name, other in home.actions {
+    name != command.action and home.mishearings.resemble(command.phrase, other.phrase)
+  }
+}
+
 // The list that the speaker could approve now. There's none until every action has passed.
 pub fn draft(home: Vocabulary) -> CommandList {
   claim succeeds
@@ -56,6 +66,13 @@ pub fn draft(home: Vocabulary) -> CommandList {
     }
   }
 
+  // **No stray trigger.** A mishearing is a trigger exactly if it came more than once.
+  claim if succeeds {
+    every command in result.commands, heard: Words {
+      command.triggers.has(heard) == should_trigger(home.mishearings, heard, command.phrase)
+    }
+  }
+
   // **No known confusion.** Nothing that was ever recorded for one phrase, even once, is another's
   // phrase or was recorded for it.
   claim if succeeds {
@@ -69,6 +86,15 @@ pub fn draft(home: Vocabulary) -> CommandList {
   claim if succeeds {
     every command in result.commands {
       if command.cost >= 8 { command.needs_confirmation }
+    }
+  }
+
+  // From a cost of 4, so does one whose phrase resembles another's. No other asks.
+  claim if succeeds {
+    every command in result.commands {
+      if command.cost < 8 {
+        command.needs_confirmation == (command.cost >= 4 and has_rival(home, command))
+      }
     }
   }
 
@@ -98,6 +124,9 @@ pub fn draft(home: Vocabulary) -> CommandList {
 fn triggers(mishearings: Mishearings, phrase: Words) -> List<Words> {
   claim result.has(phrase)
   claim every trigger in result { mishearings.can_mean(trigger, phrase) }
+  claim every heard: Words {
+    result.has(heard) == should_trigger(mishearings, heard, phrase)
+  }
 
   mishearings.transcripts(phrase)
     .filter(transcript => transcript == phrase or mishearings.times(phrase, transcript) >= 2)

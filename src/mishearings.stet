@@ -11,7 +11,11 @@ pub type Mishearings { by_phrase: Map<Words, Map<Words, Size>> = Map() }
 pub Mishearings is Equal
 pub Mishearings is store.Row
 
-pub fn Mishearings.new() -> Mishearings { Mishearings {} }
+pub fn Mishearings.new() -> Mishearings {
+  claim every phrase: Words, heard: Words { result.times(phrase, heard) == 0 }
+
+  Mishearings {}
+}
 
 pub spec fn Mishearings.was_heard_as(self, phrase: Words, heard: Words) -> Bool {
   @by_phrase.get(phrase) is some(counts) and counts.has(heard)
@@ -26,6 +30,12 @@ pub fn Mishearings.record(edit self, phrase: Words, heard: Words) {
   claim every said: Words, transcript: Words {
     @was_heard_as(said, transcript)
       == ((old self).was_heard_as(said, transcript) or (said == phrase and transcript == heard))
+  }
+
+  claim every said: Words, transcript: Words {
+    @times(said, transcript)
+      == (old self).times(said, transcript)
+        + if said == phrase and transcript == heard { 1 } else { 0 }
   }
 
   edit counts = @by_phrase.get_or_insert(phrase, Map())
@@ -81,11 +91,22 @@ pub fn Profile.resembles(self, other: Profile) -> Bool {
     or other.misheard_sounds.any(sound => sound.is_like(@sound))
 }
 
+// Whether `phrase` was ever heard as something that sounds like `other`.
+spec fn Mishearings.was_heard_like(self, phrase: Words, other: Words) -> Bool {
+  any heard in @of(phrase) { heard.sound().is_like(other.sound()) }
+}
+
 pub fn Mishearings.resemble(self, one: Words, other: Words) -> Bool {
   // Whatever their spelling, phrases that were really confused resemble each other.
   claim every transcript: Words {
     if @can_mean(transcript, one) and @can_mean(transcript, other) { result }
   }
+
+  claim result
+    == (@shared_transcript(one, other) is not none
+      or one.sound().is_like(other.sound())
+      or @was_heard_like(one, other)
+      or @was_heard_like(other, one))
 
   @profile(one).resembles(@profile(other))
 }
