@@ -11,7 +11,7 @@ import ./vocabulary { Vocabulary }
 // The speaker or the installer of one fitting.
 pub check Participant { reader: Reader, pub readonly fitting: Fitting }
 
-spec fn takes_part(state: State, member_id: Str, id: Str) -> Bool {
+pub spec fn takes_part(state: State, member_id: Str, id: Str) -> Bool {
   state.fittings.row(id) is some(fitting)
     and (fitting.speaker.id == member_id or fitting.installer?.id == member_id)
 }

@@ -10,7 +10,7 @@ import server/verbs { Verbs }
 import ./access
 import ./commands { CommandList }
 import ./mishearings { Mishearings }
-import ./state { Approval, database }
+import ./state { Approval, database, State }
 
 pub fn add_routes(edit router: http.Router<Text>) {
   router.read("GET /fittings/:id/draft", show_draft)
@@ -72,6 +72,13 @@ data ApprovalReply is Json {
 }
 
 fn approval_reply(approval: Approval, mishearings: Mishearings) -> ApprovalReply {
+  // Every confusion is shown beside the list.
+  claim result.confusions.size == approval.list.confusions(mishearings).size
+  claim every at, confusion in approval.list.confusions(mishearings) {
+    result.confusions[at].actions == confusion.actions
+      and result.confusions[at].transcript == confusion.transcript.text
+  }
+
   ApprovalReply {
     approved_at: approval.approved_at,
     list: format.Flat(reply_for(approval.list)),
@@ -82,8 +89,19 @@ fn approval_reply(approval: Approval, mishearings: Mishearings) -> ApprovalReply
 }
 
 fn show_approval(caller: SignedIn<Text>, request: Request, id: Str) -> ApprovalReply {
-  database.read(request, state => {
-    viewer = access.viewer(state, caller, id)
-    approval_reply(error.found(viewer.approval(state)), viewer.vocabulary(state).mishearings)
-  })
+  database.read(request, state => approval_for(state, caller, id))
+}
+
+fn approval_for(state: State, caller: SignedIn<Text>, id: Str) -> ApprovalReply {
+  claim succeeds
+    == (access.takes_part(state, caller.id, id) and state.approvals.row(id) is not none)
+
+  // The stored list is judged by today's mishearings.
+  claim if succeeds {
+    state.approval_of(id) is some(approval)
+      and result == approval_reply(approval, state.vocabulary_of(id).mishearings)
+  }
+
+  viewer = access.viewer(state, caller, id)
+  approval_reply(error.found(viewer.approval(state)), viewer.vocabulary(state).mishearings)
 }

@@ -134,11 +134,45 @@ fn triggers(mishearings: Mishearings, phrase: Words) -> List<Words> {
 
 pub data Confusion { actions: List<Text>, transcript: Words }
 
+// Whether `heard` could mean both of the commands at `j` and `i`.
+spec fn CommandList.share(self, j: Int, i: Int, heard: Words, record: Mishearings) -> Bool {
+  0 <= j < i < @commands.size
+    and record.can_mean(heard, @commands[j].phrase)
+    and record.can_mean(heard, @commands[i].phrase)
+}
+
+// Whether `confusion` names those two commands, with a transcript that they share.
+spec fn CommandList.names(self, confusion: Confusion, j: Int, i: Int, record: Mishearings) -> Bool {
+  @share(j, i, confusion.transcript, record)
+    and confusion.actions == [@commands[j].action, @commands[i].action]
+}
+
+spec fn CommandList.warns(self, found: [Confusion], j: Int, i: Int, record: Mishearings) -> Bool {
+  every heard: Words {
+    if @share(j, i, heard, record) {
+      any confusion in found { @names(confusion, j, i, record) }
+    }
+  }
+}
+
 // The pairs of commands that sittings have confused since this list was drafted.
 pub fn CommandList.confusions(self, mishearings: Mishearings) -> List<Confusion> {
+  // **No hidden confusion.** Any two commands that share a recorded transcript are reported.
+  claim every i in 0..@commands.size, j in 0..i { @warns(result, j, i, mishearings) }
+
+  // There are no false alarms.
+  claim every confusion in result {
+    any i in 0..@commands.size, j in 0..i { @names(confusion, j, i, mishearings) }
+  }
+
   var found = List<Confusion>()
   for at, later in @commands {
-    for earlier in @commands[..at] {
+    invariant every i in 0..at, j in 0..i { @warns(found, j, i, mishearings) }
+
+    for done, earlier in @commands[..at] {
+      invariant every i in 0..at, j in 0..i { @warns(found, j, i, mishearings) }
+      invariant every j in 0..done { @warns(found, j, at, mishearings) }
+
       transcript = mishearings.shared_transcript(earlier.phrase, later.phrase) else continue
       found.push(Confusion { actions: [earlier.action, later.action], transcript })
     }

@@ -51,6 +51,17 @@ test "a near miss is enough to make a middling action ask first" {
   expect draft(home).commands[0].needs_confirmation
 }
 
+test "each pair that's confused later is reported once, even if its actions have gone" {
+  var home = passed_home([("bed up", 5), ("open the shades", 1), ("help", 9), ("fan", 1)])
+  list = draft(home)
+  home.remove_action("a0")
+  for phrase in ["bed up", "open the shades", "help"] { home.say(phrase, ["", "hello", "the"]) }
+
+  home.say("fan", ["", "van"])
+  expect list.confusions(home.mishearings).map(confusion => confusion.actions.join(" "))
+    == ["a0 a1", "a0 a2", "a1 a2"]
+}
+
 // The rest of this file runs whole fittings at random, and checks them against a diary that it
 // keeps for itself.
 const phrases: List<Text> = [

@@ -45,6 +45,16 @@ pub State is store.Tables
 
 pub const database = saved_state.Database<State>.new()
 
+// Claims look inside a fitting's private rows with these. Handlers use src/access.stet.
+pub spec fn State.vocabulary_of(self, id: Str) -> Vocabulary {
+  stored = @vocabularies.row(id) else return Vocabulary()
+  stored.read(private_rows.read_as(id)) else Vocabulary()
+}
+
+pub spec fn State.approval_of(self, id: Str) -> Approval? {
+  (try @approvals.row(id)).read(private_rows.read_as(id))
+}
+
 pub fn State.remove_fitting(edit self, id: Str) {
   // A new table won't compile until it's listed here.
   State { fittings: _, vocabularies: _, sittings: _, approvals: _ } = self
