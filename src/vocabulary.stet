@@ -35,6 +35,11 @@ pub type Vocabulary {
   // resembles the old one or the new one starts its test again.
   claim every method { reopens_similar(old self, self) }
 
+  // **No unearned pass.** A newly chosen phrase starts with an open test, which only `hear` can
+  // move along.
+  claim every method except [hear] { is_earned(old self, self, none) }
+  claim every method { tests_new_phrases(old self, self) }
+
   // **Nothing is forgotten.** No edit removes a mishearing from the record.
   claim every method {
     every phrase: Words, heard: Words {
@@ -62,6 +67,37 @@ spec fn reopens_similar(before: Vocabulary, after: Vocabulary) -> Bool {
         and (before.is_near(changed, other.phrase) or after.is_near(changed, other.phrase)) {
       other.test.repeats_due == 3 and other.test.misses == 0
     }
+  }
+}
+
+// Whether a change brings no test nearer to passing, except by one hearing for the phrase that was
+// `recognized`. Misses are only forgiven by starting the whole test again.
+pub fn is_earned(before: Vocabulary, after: Vocabulary, recognized: Words?) -> Bool {
+  every name, action in after.actions {
+    test = action.test
+    if before.actions.get(name) is some(was) and was.phrase == action.phrase {
+      earned = if recognized == action.phrase { 1 } else { 0 }
+      test.repeats_due >= 3
+        or (test.repeats_due >= was.test.repeats_due - earned and test.misses >= was.test.misses)
+    } else {
+      test.repeats_due > 0
+    }
+  }
+}
+
+// A new phrase needs three hearings if it was ever misheard or resembles another, and otherwise
+// one.
+spec fn Vocabulary.is_first_test(self, name: Str, action: Action) -> Bool {
+  is_risky = not @mishearings.of(action.phrase).is_empty() or any other, rival in @actions {
+    other != name and @mishearings.resemble(action.phrase, rival.phrase)
+  }
+
+  action.test == Test { repeats_due: if is_risky { 3 } else { 1 } }
+}
+
+pub spec fn tests_new_phrases(before: Vocabulary, after: Vocabulary) -> Bool {
+  every name, action in after.actions {
+    if before.phrase_of(name) != action.phrase { before.is_first_test(name, action) }
   }
 }
 
@@ -146,6 +182,10 @@ fn Vocabulary.first_test(self, name: Str, phrase: Words) -> Test {
 
 // Every change of phrase goes through here. None removes the action.
 fn Vocabulary.change_phrase(edit self, name: Str, take changed: Action?) {
+  proved require if changed is some(now) {
+    @phrase_of(name) != now.phrase and @is_first_test(name, now)
+  }
+
   claim reopens_similar(old self, self)
   claim spares_others(old self, self, name)
 
@@ -172,11 +212,50 @@ pub fn Vocabulary.retest(edit self, name: Str) {
 // command list can accept it.
 pub type Outcome = exact | familiar | misheard | silence
 
+// `phrase`, if hearing `heard` for it counts as recognizing it.
+pub fn Vocabulary.recognized(self, phrase: Words, heard: Words) -> Words? {
+  is_familiar = heard.text != "" and @mishearings.times(phrase, heard) > 0
+  if heard == phrase or is_familiar { phrase } else { none }
+}
+
 // Records what the recognizer heard when the speaker said `phrase`. If the phrase was replaced
 // while he was saying it, a mishearing is still recorded, but no test moves.
 pub fn Vocabulary.hear(edit self, phrase: Words, heard: Words) -> Outcome {
   claim if succeeds { heard == phrase or @mishearings.was_heard_as(phrase, heard) }
   claim every name: Text { @phrase_of(name) == (old self).phrase_of(name) }
+  claim is_earned(old self, self, (old self).recognized(phrase, heard))
+  claim if fails { identical(self, old self) and @mishearings.size() >= 2_000 }
+
+  // A recognition counts, and a miss means three more in a row.
+  claim if succeeds {
+    every name, was in old @actions {
+      if was.phrase == phrase {
+        @actions.get(name)?.test
+          == if (old self).recognized(phrase, heard) is none {
+            Test { repeats_due: 3, misses: was.test.misses + 1 }
+          } else {
+            Test { ..was.test, repeats_due: max(was.test.repeats_due - 1, 0) }
+          }
+      }
+    }
+  }
+
+  // Another phrase is retested exactly if a new mishearing of one in use could be taken for it.
+  claim if succeeds {
+    every name, was in old @actions {
+      is_at_risk = result is :misheard
+        and (old @actions).any((_, action) => action.phrase == phrase)
+        and @mishearings.is_mistakable(heard, was.phrase)
+      if was.phrase != phrase {
+        @actions.get(name)?.test
+          == if is_at_risk { Test { ..was.test, repeats_due: 3 } } else { was.test }
+      }
+    }
+  }
+
+  claim if succeeds {
+    (result is :misheard) == (heard.text != "" and (old self).recognized(phrase, heard) is none)
+  }
 
   is_new = heard != phrase and @mishearings.times(phrase, heard) == 0
   if is_new and @mishearings.size() >= max_mishearings {

@@ -69,6 +69,15 @@ test "a phrase that's taken, or known to be confused, is passed over or refused"
   expect home == before
 }
 
+test "a phrase that comes back is tested afresh, and in full if it was ever misheard" {
+  var home = tested_home()
+  was_misheard = each(true, false)
+  if was_misheard { home.mishearings.record(Words("call for help"), Words("")) }
+  for phrase in ["emergency", "call for help"] { home.choose_phrase("help", Words(phrase)) }
+
+  expect home.due("help") == if was_misheard { 3 } else { 1 }
+}
+
 test "a full fitting takes no new action, but its actions can still change" {
   var home = Vocabulary()
   for number in 0..100 { home.add("a{number}", ["{number}"]) }
