@@ -18,8 +18,8 @@ import ./fitting_routes
 import ./sitting_routes
 import ./state { database }
 
-// A fitting's private rows can only be read for someone who takes part in it.
-claim never uses private_rows.read_as except [access.participant]
+// A fitting's private rows can only be read for someone who takes part in it, or to check a change.
+claim never uses private_rows.read_as except [access.participant, state.State.rules]
 claim never uses access.participant except [access.viewer, access.editor]
 
 fn add_routes(edit router: http.Router<Text>) {

@@ -53,6 +53,25 @@ pub fn Mishearings.times(self, phrase: Words, heard: Words) -> Size {
   (@by_phrase.get(phrase) else return 0).get(heard) else 0
 }
 
+// Whether this has all that `earlier` had, at least as many times.
+pub fn Mishearings.keeps_all(self, earlier: Mishearings) -> Bool {
+  claim result == @extends(earlier)
+
+  every phrase, counts in earlier.by_phrase {
+    every heard, times in counts {
+      @by_phrase.get(phrase)?.get(heard) is some(now) and now >= times
+    }
+  }
+}
+
+pub spec fn Mishearings.extends(self, earlier: Mishearings) -> Bool {
+  every phrase: Words, heard: Words {
+    if earlier.was_heard_as(phrase, heard) {
+      @was_heard_as(phrase, heard) and @times(phrase, heard) >= earlier.times(phrase, heard)
+    }
+  }
+}
+
 // The number of different mishearings, over all phrases.
 pub fn Mishearings.size(self) -> Int { @by_phrase.map((_, counts) => counts.size).sum() }
 

@@ -60,6 +60,16 @@ pub fn Sitting.answer(
   outcome
 }
 
+// Whether this may be stored in place of `earlier`. An open sitting can only go on, with its limit
+// and its count, and one that has ended can only give way to a new one.
+pub fn Sitting.may_follow(self, earlier: Sitting?) -> Bool {
+  if earlier is some(was) and was.ending is none {
+    @limit == was.limit and @prompts.first_items(was.prompts.size) == was.prompts
+  } else {
+    earlier == self or @prompts.size <= 1
+  }
+}
+
 pub fn Sitting.stop(edit self) {
   if @ending is none { @ending = :stopped }
 }

@@ -80,6 +80,16 @@ fn State.has_speaker(self, id: Str, member_id: Str) -> Bool {
   @fittings.get(id) is some(fitting) and fitting.speaker.id == member_id
 }
 
+// A row is owned by its fitting, and can't be removed while that's there, or added once it's gone.
+fn State.is_in_place<T>(self, id: Str, row: Private<T>?) -> Bool {
+  if row is some(stored) { stored.owner == id and @fittings.has(id) } else { not @fittings.has(id) }
+}
+
+// Only `rules` may call this, as a claim in main.stet says.
+fn contents<T>(id: Str, row: read Private<T>?) -> read T? {
+  (try row).read(private_rows.read_as(id))
+}
+
 pub State is saved_state.Stored {
   keeps_members = true
 
@@ -129,6 +139,35 @@ pub State is saved_state.Stored {
     kept_speaker_approves =
       tx.keeps_rule("only the speaker changes the approved list", speaker_approves)
     proved require kept_speaker_approves
+
+    rows_stay = vocabularies.all_changes(
+      before.vocabularies,
+      (id, _, now) => after.is_in_place(id, now),
+    )
+      and sittings.all_changes(before.sittings, (id, _, now) => after.is_in_place(id, now))
+      and approvals.all_changes(before.approvals, (id, _, now) => after.is_in_place(id, now))
+      and fittings.all_changes(before.fittings, (id, _, now) => {
+        now is not none or not (vocabularies.has(id) or sittings.has(id) or approvals.has(id))
+      })
+
+    kept_rows_stay = tx.keeps_rule("a fitting's rows last just as long as it does", rows_stay)
+    proved require kept_rows_stay
+
+    remembers = vocabularies.all_changes(before.vocabularies, (id, was, now) => {
+      earlier = contents(id, was) else return true
+      later = contents(id, now) else return true
+      later.mishearings.keeps_all(earlier.mishearings)
+    })
+
+    kept_remembers = tx.keeps_rule("no mishearing is forgotten", remembers)
+    proved require kept_remembers
+
+    keeps_count = sittings.all_changes(before.sittings, (id, was, now) => {
+      (contents(id, now) else return true).may_follow(contents(id, was))
+    })
+
+    kept_keeps_count = tx.keeps_rule("an open sitting keeps its limit and its count", keeps_count)
+    proved require kept_keeps_count
 
     within_quota = fittings.count_by(it => it.speaker, tx.user_id) <= max_fittings_per_speaker
     tx.guard_rule("a speaker's quota", within_quota, message: "You have too many fittings.")

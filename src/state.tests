@@ -15,12 +15,16 @@ fn sample_state() -> State {
   state
 }
 
-fn is_allowed(user_id: Str, make_edit: fn(edit State) fails error.Error) -> Bool {
-  before = sample_state()
+// The name of the rule that the edit breaks, or "" if it's allowed.
+fn broken_rule(before: State, user_id: Str, make_edit: fn(edit State) fails error.Error) -> Text {
   var after = copy before, tx = saved_state.fake_tx(user_id, Moment.epoch())
   make_edit(edit after)
   saved_state.run_rules(before, after, edit tx)
-  tx.broken_rule is none
+  "{tx.broken_rule else return ""}"
+}
+
+fn is_allowed(user_id: Str, make_edit: fn(edit State) fails error.Error) -> Bool {
+  broken_rule(sample_state(), user_id, make_edit) == ""
 }
 
 test "a fitting belongs to its speaker for as long as it exists" {
@@ -70,6 +74,92 @@ fn add_approval(edit state: State) {
 test "only the speaker changes the approved list" {
   expect is_allowed("sam", add_approval)
   expect not is_allowed(each("ida", "bo", ""), add_approval)
+}
+
+fn State.home(self) -> Vocabulary {
+  contents("home", @vocabularies.get("home")) else Vocabulary()
+}
+
+fn State.sitting(self) -> Sitting {
+  contents("home", @sittings.get("home")) else panic("there's no sitting")
+}
+
+fn State.save_home(edit self, take home: Vocabulary) {
+  @vocabularies.put("home", Private("home", home))
+}
+
+fn State.save_sitting(edit self, take latest: Sitting) {
+  @sittings.put("home", Private("home", latest))
+}
+
+// Answers the waiting prompt, as the route does.
+fn State.answer(edit self, heard: Str) {
+  var home = @home(), latest = @sitting()
+  _ = latest.answer(edit home, "prompt", Words(heard), "prompt")
+  @save_home(home)
+  @save_sitting(latest)
+}
+
+fn untested_home() -> Vocabulary {
+  var home = Vocabulary()
+  home.put_action("bed", 6, [Words("bed up")])
+  home
+}
+
+// Sam is partway through a sitting of five prompts, in which "bed up" was heard as each of `heard`.
+fn mid_sitting(heard: [Str]) -> State {
+  var state = sample_state()
+  state.save_home(untested_home())
+  state.save_sitting(Sitting.start(5, state.home(), "prompt"))
+  for transcript in heard { state.answer(transcript) }
+
+  state
+}
+
+test "a fitting's rows last just as long as it does" {
+  var before = mid_sitting([])
+  add_approval(edit before)
+  expect broken_rule(before, "sam", state => state.remove_fitting("home")) == ""
+
+  slip = each(0..6)
+  broken = broken_rule(before, "sam", state => match slip {
+    0 => state.vocabularies.remove("home")
+    1 => state.sittings.remove("home")
+    2 => state.approvals.remove("home")
+    3 => state.fittings.remove("home")
+    4 => state.vocabularies.put("home", Private("other", state.home()))
+    else => state.sittings.put("home", Private("other", state.sitting()))
+  })
+
+  expect broken == "a fitting's rows last just as long as it does"
+}
+
+test "no mishearing is forgotten" {
+  before = mid_sitting(["bet up", "", "bet up"])
+  expect broken_rule(before, "sam", state => state.answer("bet up")) == ""
+
+  emptier =
+    each(Vocabulary(), mid_sitting(["bet up", "bet up"]).home(), mid_sitting(["bet up", ""]).home())
+  expect broken_rule(before, "sam", state => state.save_home(emptier))
+    == "no mishearing is forgotten"
+}
+
+test "an open sitting keeps its limit and its count" {
+  rule = "an open sitting keeps its limit and its count"
+  var before = mid_sitting(["bet up"])
+  (fresh, longer) =
+    (Sitting.start(5, before.home(), "prompt"), Sitting.start(6, before.home(), "prompt"))
+  expect broken_rule(before, "sam", state => state.save_sitting(fresh)) == rule
+  expect broken_rule(mid_sitting([]), "sam", state => state.save_sitting(longer)) == rule
+
+  // Once it's stopped he may start another, but it can't be opened again.
+  open = before.sitting()
+  var stopped = copy open
+  stopped.stop()
+  expect broken_rule(before, "sam", state => state.save_sitting(stopped)) == ""
+  before.save_sitting(stopped)
+  expect broken_rule(before, "sam", state => state.save_sitting(longer)) == ""
+  expect broken_rule(before, "sam", state => state.save_sitting(open)) == rule
 }
 
 test "a speaker has at most 20 fittings" {

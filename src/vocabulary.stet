@@ -40,12 +40,8 @@ pub type Vocabulary {
   claim every method except [hear] { is_earned(old self, self, none) }
   claim every method { tests_new_phrases(old self, self) }
 
-  // **Nothing is forgotten.** No edit removes a mishearing from the record.
-  claim every method {
-    every phrase: Words, heard: Words {
-      if (old @mishearings).was_heard_as(phrase, heard) { @mishearings.was_heard_as(phrase, heard) }
-    }
-  }
+  // **Nothing is forgotten.** No edit removes a mishearing from the record, or lowers its count.
+  claim every method { @mishearings.extends(old @mishearings) }
 
 pub Vocabulary is Equal
 pub Vocabulary is store.Row
@@ -59,7 +55,7 @@ spec fn Vocabulary.is_near(self, name: Str, phrase: Words) -> Bool {
   @phrase_of(name) is some(own) and @mishearings.resemble(own, phrase)
 }
 
-spec fn reopens_similar(before: Vocabulary, after: Vocabulary) -> Bool {
+pub spec fn reopens_similar(before: Vocabulary, after: Vocabulary) -> Bool {
   every changed: Text, name: Text {
     if before.phrase_of(changed) != after.phrase_of(changed)
         and name != changed
