@@ -5,6 +5,9 @@ import ./words { Sound, Words }
 // A phrase that has been misheard in this many different ways is given up on.
 pub const max_per_phrase = 10
 
+// What the recognizer made of one phrase, on one occasion.
+pub data Hearing { phrase: Words, heard: Words }
+
 // How often each phrase was heard as something else, or as silence. Records are kept by phrase and
 // never removed, so dropping a phrase and choosing it again doesn't hide its past.
 pub type Mishearings { by_phrase: Map<Words, Map<Words, Size>> = Map() }
@@ -69,6 +72,28 @@ pub spec fn Mishearings.extends(self, earlier: Mishearings) -> Bool {
     if earlier.was_heard_as(phrase, heard) {
       @was_heard_as(phrase, heard) and @times(phrase, heard) >= earlier.times(phrase, heard)
     }
+  }
+}
+
+// Whether the only count that has risen since `earlier` is that of `answer`, by one, if it was a
+// mishearing.
+pub fn Mishearings.adds_only(self, earlier: Mishearings, answer: Hearing?) -> Bool {
+  claim result == every phrase: Words, heard: Words {
+    @times(phrase, heard) <= earlier.times(phrase, heard) + times_in(answer, phrase, heard)
+  }
+
+  every phrase, counts in @by_phrase {
+    every heard, times in counts {
+      times <= earlier.times(phrase, heard) + times_in(answer, phrase, heard)
+    }
+  }
+}
+
+fn times_in(answer: Hearing?, phrase: Words, heard: Words) -> Int {
+  if answer is some(given) and given.phrase == phrase and given.heard == heard and heard != phrase {
+    1
+  } else {
+    0
   }
 }
 

@@ -1,6 +1,7 @@
 // A short run of prompts, each of which the speaker says aloud.
 import error
 import server/store
+import ./mishearings { Hearing }
 import ./vocabulary { Outcome, Vocabulary }
 import ./words { Words }
 
@@ -16,6 +17,7 @@ pub type Sitting {
   pub readonly limit: PromptLimit,
   pub readonly prompts: List<Prompt> = [],
   pub readonly ending: Ending? = none,
+  last_heard: Words? = none,  // This lets the store's rules tie an answer to what it changed.
 }
   // **Short sittings.** There are never more prompts than the speaker chose. Nothing raises that
   // number, or takes a prompt off the count.
@@ -50,21 +52,52 @@ pub fn Sitting.answer(
   heard: Words,
   next_id: Str,
 ) -> Outcome {
+  // What's heard is taken for the phrase that he was asked to say.
+  claim if succeeds {
+    (old self).prompt() is some(asked)
+      and asked.id == prompt_id
+      and @answer_since(old self) == Hearing { phrase: asked.phrase, heard }
+      and home.follows(old home, Hearing { phrase: asked.phrase, heard })
+  }
+
+  // The waiting prompt can always be answered, unless the record is full.
+  claim if (old self).prompt()?.id == prompt_id and (old home).mishearings.size() < 2_000 {
+    succeeds
+  }
+
   prompt = @prompt() else fail error.conflict("the sitting has ended", code: "sitting_ended")
   if prompt.id != prompt_id {
     fail error.conflict("that prompt isn't the one that awaits an answer", code: "wrong_prompt")
   }
 
   outcome = home.hear(prompt.phrase, heard)
+  @last_heard = heard
   @advance(home, next_id)
   outcome
 }
 
-// Whether this may be stored in place of `earlier`. An open sitting can only go on, with its limit
-// and its count, and one that has ended can only give way to a new one.
+// The answer that took the sitting from `earlier` to this, if it has moved on without being
+// stopped.
+pub fn Sitting.answer_since(self, earlier: Sitting) -> Hearing? {
+  claim if self == earlier { result is none }
+
+  asked = try earlier.prompt()
+  if not @has_moved_on(earlier) { return none }
+  Hearing { phrase: asked.phrase, heard: try @last_heard }
+}
+
+fn Sitting.has_moved_on(self, earlier: Sitting) -> Bool {
+  @prompts.size > earlier.prompts.size or @ending is some(:limit_reached | :nothing_to_test)
+}
+
+// Whether this may be stored in place of `earlier`. An open sitting keeps its limit and its count,
+// and moves on by one answer at a time. One that has ended can only give way to a new one.
 pub fn Sitting.may_follow(self, earlier: Sitting?) -> Bool {
   if earlier is some(was) and was.ending is none {
-    @limit == was.limit and @prompts.first_items(was.prompts.size) == was.prompts
+    @limit == was.limit
+      and @prompts.first_items(was.prompts.size) == was.prompts
+      and @prompts.size <= was.prompts.size + (if @ending is none { 1 } else { 0 })
+      and @has_moved_on(was) == (@answer_since(was) is not none)
   } else {
     earlier == self or @prompts.size <= 1
   }

@@ -3,6 +3,7 @@ import server/private_rows { Private }
 import server/saved_state { Tx }
 import server/store
 import ./commands { CommandList }
+import ./mishearings { Hearing }
 import ./sitting { Sitting }
 import ./vocabulary { Vocabulary }
 
@@ -85,9 +86,18 @@ fn State.is_in_place<T>(self, id: Str, row: Private<T>?) -> Bool {
   if row is some(stored) { stored.owner == id and @fittings.has(id) } else { not @fittings.has(id) }
 }
 
-// Only `rules` may call this, as a claim in main.stet says.
+// Only `rules` may reach these, as a claim in main.stet says.
 fn contents<T>(id: Str, row: read Private<T>?) -> read T? {
   (try row).read(private_rows.read_as(id))
+}
+
+fn times_recorded(id: Str, row: read Private<Vocabulary>?, answer: Hearing) -> Int {
+  (contents(id, row) else return 0).mishearings.times(answer.phrase, answer.heard)
+}
+
+// The answer that the speaker gave in a change to his sitting, if any.
+fn answer_in(id: Str, was: read Private<Sitting>?, now: read Private<Sitting>?) -> Hearing? {
+  (try contents(id, now)).answer_since(try contents(id, was))
 }
 
 pub State is saved_state.Stored {
@@ -168,6 +178,29 @@ pub State is saved_state.Stored {
 
     kept_keeps_count = tx.keeps_rule("an open sitting keeps its limit and its count", keeps_count)
     proved require kept_keeps_count
+
+    records_answers = sittings.all_changes(before.sittings, (id, was, now) => {
+      answer = answer_in(id, was, now) else return true
+      answer.heard == answer.phrase
+        or times_recorded(id, vocabularies.get(id), answer)
+          > times_recorded(id, before.vocabularies.get(id), answer)
+    })
+
+    kept_records_answers = tx.keeps_rule("an answer is saved with its mishearing", records_answers)
+    proved require kept_records_answers
+
+    follows_answers = vocabularies.all_changes(before.vocabularies, (id, was, now) => {
+      empty = Vocabulary()
+      earlier = contents(id, was) else empty
+      later = contents(id, now) else return true
+      answer = answer_in(id, before.sittings.get(id), sittings.get(id))
+      later.mishearings.adds_only(earlier.mishearings, answer)
+        and vocabulary.is_earned(earlier, later, answer)
+    })
+
+    kept_follows_answers =
+      tx.keeps_rule("only an answer adds a mishearing or moves a test along", follows_answers)
+    proved require kept_follows_answers
 
     within_quota = fittings.count_by(it => it.speaker, tx.user_id) <= max_fittings_per_speaker
     tx.guard_rule("a speaker's quota", within_quota, message: "You have too many fittings.")

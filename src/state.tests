@@ -162,6 +162,63 @@ test "an open sitting keeps its limit and its count" {
   expect broken_rule(before, "sam", state => state.save_sitting(open)) == rule
 }
 
+test "an answer is saved with its mishearing" {
+  before = mid_sitting(["bet up"])
+  heard = each("bed up", "bet up", "head up", "")
+  expect broken_rule(before, "sam", state => state.answer(heard)) == ""
+
+  broken = broken_rule(before, "sam", state => {
+    state.answer(heard)
+    state.save_home(before.home())
+  })
+
+  expect broken == if heard == "bed up" { "" } else { "an answer is saved with its mishearing" }
+}
+
+test "an answer can't be skipped over by the next one" {
+  broken = broken_rule(mid_sitting([]), "sam", state => for _ in 0..2 { state.answer("") })
+  expect broken == "an open sitting keeps its limit and its count"
+}
+
+fn State.hear(edit self, phrase: Str, heard: Str) {
+  var home = @home()
+  _ = home.hear(Words(phrase), Words(heard))
+  @save_home(home)
+}
+
+test "only an answer adds a mishearing or moves a test along" {
+  before = mid_sitting(["bet up"])
+  slip = each(0..7)
+  broken = broken_rule(before, "sam", state => match slip {
+    0 => state.hear("bed up", "bed up")
+    1 => state.hear("bed up", "head up")
+
+    // One answer counts twice.
+    2 | 3 => {
+      heard = if slip == 2 { "bed up" } else { "head up" }
+      state.answer(heard)
+      state.hear("bed up", heard)
+    }
+
+    // A miss counts as a recognition.
+    4 => {
+      state.answer("")
+      state.hear("bed up", "bed up")
+    }
+
+    // A new phrase passes unspoken, or on the strength of an answer for another.
+    else => {
+      if slip == 6 { state.answer("bed up") }
+      var home = state.home()
+      home.put_action("fan", 1, [Words("fan on")])
+      state.save_home(home)
+      state.hear("fan on", "fan on")
+    }
+  })
+
+  expect broken == "only an answer adds a mishearing or moves a test along"
+}
+
 test "a speaker has at most 20 fittings" {
   expect is_allowed("sam", state => for i in 1..20 { state.fittings.put("{i}", fitting_of("sam")) })
   expect not is_allowed("sam", state => {

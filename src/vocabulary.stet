@@ -1,7 +1,7 @@
 // A fitting's actions, the phrase that each one uses, and how far each phrase's test has got.
 import error
 import server/store
-import ./mishearings { Mishearings }
+import ./mishearings { Hearing, Mishearings }
 import ./words { Words }
 
 pub const max_actions = 100
@@ -66,15 +66,19 @@ pub spec fn reopens_similar(before: Vocabulary, after: Vocabulary) -> Bool {
   }
 }
 
-// Whether a change brings no test nearer to passing, except by one hearing for the phrase that was
-// `recognized`. Misses are only forgiven by starting the whole test again.
-pub fn is_earned(before: Vocabulary, after: Vocabulary, recognized: Words?) -> Bool {
+// Whether a change brings no test nearer to passing, except by one hearing if `answer` recognized
+// its phrase. Misses are only forgiven by starting the whole test again.
+pub fn is_earned(before: Vocabulary, after: Vocabulary, answer: Hearing?) -> Bool {
   every name, action in after.actions {
     test = action.test
     if before.actions.get(name) is some(was) and was.phrase == action.phrase {
-      earned = if recognized == action.phrase { 1 } else { 0 }
-      test.repeats_due >= 3
-        or (test.repeats_due >= was.test.repeats_due - earned and test.misses >= was.test.misses)
+      due = if answer is some(given) and given.phrase == action.phrase {
+        if before.recognizes(given.phrase, given.heard) { was.test.repeats_due - 1 } else { 3 }
+      } else {
+        was.test.repeats_due
+      }
+
+      test.repeats_due >= 3 or (test.repeats_due >= due and test.misses >= was.test.misses)
     } else {
       test.repeats_due > 0
     }
@@ -208,10 +212,18 @@ pub fn Vocabulary.retest(edit self, name: Str) {
 // command list can accept it.
 pub type Outcome = exact | familiar | misheard | silence
 
-// `phrase`, if hearing `heard` for it counts as recognizing it.
-pub fn Vocabulary.recognized(self, phrase: Words, heard: Words) -> Words? {
-  is_familiar = heard.text != "" and @mishearings.times(phrase, heard) > 0
-  if heard == phrase or is_familiar { phrase } else { none }
+// What the rules count as a recognition. `hear` works that out for itself, so that they check it.
+fn Vocabulary.recognizes(self, phrase: Words, heard: Words) -> Bool {
+  heard == phrase or (heard.text != "" and @mishearings.times(phrase, heard) > 0)
+}
+
+// Whether this has what `answer` adds to `before`, and nothing that it didn't earn.
+pub spec fn Vocabulary.follows(self, before: Vocabulary, answer: Hearing) -> Bool {
+  Hearing { phrase, heard } = answer
+  is_earned(before, self, answer)
+    and @mishearings.adds_only(before.mishearings, answer)
+    and (heard == phrase
+      or @mishearings.times(phrase, heard) > before.mishearings.times(phrase, heard))
 }
 
 // Records what the recognizer heard when the speaker said `phrase`. If the phrase was replaced
@@ -219,7 +231,7 @@ pub fn Vocabulary.recognized(self, phrase: Words, heard: Words) -> Words? {
 pub fn Vocabulary.hear(edit self, phrase: Words, heard: Words) -> Outcome {
   claim if succeeds { heard == phrase or @mishearings.was_heard_as(phrase, heard) }
   claim every name: Text { @phrase_of(name) == (old self).phrase_of(name) }
-  claim is_earned(old self, self, (old self).recognized(phrase, heard))
+  claim if succeeds { @follows(old self, Hearing { phrase, heard }) }
   claim if fails { identical(self, old self) and @mishearings.size() >= 2_000 }
 
   // A recognition counts, and a miss means three more in a row.
@@ -227,7 +239,7 @@ pub fn Vocabulary.hear(edit self, phrase: Words, heard: Words) -> Outcome {
     every name, was in old @actions {
       if was.phrase == phrase {
         @actions.get(name)?.test
-          == if (old self).recognized(phrase, heard) is none {
+          == if not (old self).recognizes(phrase, heard) {
             Test { repeats_due: 3, misses: was.test.misses + 1 }
           } else {
             Test { ..was.test, repeats_due: max(was.test.repeats_due - 1, 0) }
@@ -250,7 +262,7 @@ pub fn Vocabulary.hear(edit self, phrase: Words, heard: Words) -> Outcome {
   }
 
   claim if succeeds {
-    (result is :misheard) == (heard.text != "" and (old self).recognized(phrase, heard) is none)
+    (result is :misheard) == (heard.text != "" and not (old self).recognizes(phrase, heard))
   }
 
   is_new = heard != phrase and @mishearings.times(phrase, heard) == 0
