@@ -5,7 +5,8 @@ import server/http { SignedIn }
 import server/private_rows { Private, Reader }
 import server/saved_state { Tx }
 import ./sitting { Sitting }
-import ./state { Approval, Fitting, State }
+import ./approval { Approval }
+import ./state { Fitting, State }
 import ./vocabulary { Vocabulary }
 
 // The speaker or the installer of one fitting.

@@ -13,6 +13,7 @@ import server/saved_state
 import ./access
 import ./accounts
 import ./action_routes
+import ./approval
 import ./approval_routes
 import ./fitting_routes
 import ./sitting_routes
@@ -21,6 +22,9 @@ import ./state { database }
 // A fitting's private rows can only be read for someone who takes part in it, or to check a change.
 claim never uses private_rows.read_as except [access.participant, state.State.rules]
 claim never uses access.participant except [access.viewer, access.editor]
+
+// A list is only approved because the speaker asked for that.
+claim never uses approval.Approval.new except [approval_routes.approve]
 
 fn add_routes(edit router: http.Router<Text>) {
   accounts.add_routes(edit router)

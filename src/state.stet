@@ -2,6 +2,7 @@
 import server/private_rows { Private }
 import server/saved_state { Tx }
 import server/store
+import ./approval { Approval }
 import ./commands { CommandList }
 import ./mishearings { Hearing }
 import ./sitting { Sitting }
@@ -20,9 +21,6 @@ pub data Fitting { name: Name, speaker: Person, installer: Person? = none }
 pub fn Fitting.includes(self, member_id: Str) -> Bool {
   @speaker.id == member_id or (@installer is some(installer) and installer.id == member_id)
 }
-
-// This stays in force, whatever happens to the actions, until the speaker approves another list.
-pub data Approval { list: CommandList, approved_at: Moment }
 
 pub data FittingIndexes { speaker: store.Index<Text>, participant: store.Index<Text> }
 
@@ -48,12 +46,13 @@ pub const database = saved_state.Database<State>.new()
 
 // Claims look inside a fitting's private rows with these. Handlers use src/access.stet.
 pub spec fn State.vocabulary_of(self, id: Str) -> Vocabulary {
-  stored = @vocabularies.row(id) else return Vocabulary()
-  stored.read(private_rows.read_as(id)) else Vocabulary()
+  stored = @vocabularies.contents().get(id) else return Vocabulary()
+  stored.read(private_rows.read_as(stored.owner)) else Vocabulary()
 }
 
 pub spec fn State.approval_of(self, id: Str) -> Approval? {
-  (try @approvals.row(id)).read(private_rows.read_as(id))
+  stored = try @approvals.contents().get(id)
+  stored.read(private_rows.read_as(stored.owner))
 }
 
 pub fn State.remove_fitting(edit self, id: Str) {
@@ -98,6 +97,12 @@ fn times_recorded(id: Str, row: read Private<Vocabulary>?, answer: Hearing) -> I
 // The answer that the speaker gave in a change to his sitting, if any.
 fn answer_in(id: Str, was: read Private<Sitting>?, now: read Private<Sitting>?) -> Hearing? {
   (try contents(id, now)).answer_since(try contents(id, was))
+}
+
+// A proof reads a call that never returns as none, so a rule can use this where it can't use
+// `draft`.
+fn draft_if_ready(home: Vocabulary) -> CommandList? {
+  commands.draft(home) catch _ { return none }
 }
 
 pub State is saved_state.Stored {
@@ -201,6 +206,16 @@ pub State is saved_state.Stored {
     kept_follows_answers =
       tx.keeps_rule("only an answer adds a mishearing or moves a test along", follows_answers)
     proved require kept_follows_answers
+
+    // **The approved list is the draft of that moment.** This is only proved. To check it as well
+    // would double the time of an approval.
+    if not tx.skips_proof {
+      proved require every id: Text {
+        if after.approval_of(id) is some(approved) and before.approval_of(id) != approved {
+          draft_if_ready(after.vocabulary_of(id)) == approved.list
+        }
+      }
+    }
 
     within_quota = fittings.count_by(it => it.speaker, tx.user_id) <= max_fittings_per_speaker
     tx.guard_rule("a speaker's quota", within_quota, message: "You have too many fittings.")

@@ -1,7 +1,6 @@
 // These tests break each rule in `State.rules` on purpose. The routes never do, so nothing else
 // would notice if a rule were weakened or removed.
 import error
-import ./commands
 import ./words { Words }
 
 fn person(name: Str) -> Person { Person { id: name, name } }
@@ -67,8 +66,8 @@ fn add_approval(edit state: State) {
   var home = Vocabulary()
   home.put_action("fan", 1, [Words("fan on")])
   _ = home.hear(Words("fan on"), Words("fan on"))
-  approval = Approval { list: commands.draft(home), approved_at: Moment.epoch() }
-  state.approvals.put("home", Private("home", approval))
+  seen = approval.show(commands.draft(home)).fingerprint
+  state.approvals.put("home", Private("home", Approval(home, seen, Moment.epoch())))
 }
 
 test "only the speaker changes the approved list" {
