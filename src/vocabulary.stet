@@ -55,7 +55,8 @@ spec fn Vocabulary.is_near(self, name: Str, phrase: Words) -> Bool {
   @phrase_of(name) is some(own) and @mishearings.resemble(own, phrase)
 }
 
-pub spec fn reopens_similar(before: Vocabulary, after: Vocabulary) -> Bool {
+spec fn reopens_similar(before: Vocabulary, after: Vocabulary) -> Bool {
+  opaque
   every changed: Text, name: Text {
     if before.phrase_of(changed) != after.phrase_of(changed)
         and name != changed
@@ -95,19 +96,23 @@ spec fn Vocabulary.is_first_test(self, name: Str, action: Action) -> Bool {
   action.test == Test { repeats_due: if is_risky { 3 } else { 1 } }
 }
 
-pub spec fn tests_new_phrases(before: Vocabulary, after: Vocabulary) -> Bool {
+spec fn tests_new_phrases(before: Vocabulary, after: Vocabulary) -> Bool {
+  opaque
   every name, action in after.actions {
     if before.phrase_of(name) != action.phrase { before.is_first_test(name, action) }
   }
 }
 
-// **No needless retest.** An edit of the action `changed` leaves alone all that don't resemble it.
+// **No needless retest.** An edit of the action `changed` leaves alone all that don't resemble it,
+// and all of them if it keeps its phrase.
 spec fn spares_others(before: Vocabulary, after: Vocabulary, changed: Str) -> Bool {
+  opaque
   every name: Text {
     if name != changed and before.actions.get(name) is some(was) {
-      before.is_near(changed, was.phrase)
-        or after.is_near(changed, was.phrase)
-        or after.actions.get(name) == was
+      is_at_risk = before.phrase_of(changed) != after.phrase_of(changed)
+        and (before.is_near(changed, was.phrase) or after.is_near(changed, was.phrase))
+      after.actions.get(name)
+        == if is_at_risk { Action { ..was, test: Test { repeats_due: 3 } } } else { was }
     }
   }
 }
@@ -118,6 +123,16 @@ pub fn Vocabulary.action(self, name: Str) -> Action { error.found(@actions.get(n
 // otherwise takes the first candidate that it can.
 pub fn Vocabulary.put_action(edit self, name: ActionName, cost: Cost, candidates: [Words]) {
   claim spares_others(old self, self, name)
+  claim if succeeds {
+    @actions.get(name) is some(saved)
+      and saved.cost == cost
+      and saved.candidates == candidates
+      and candidates.has(saved.phrase)
+  }
+
+  claim if (old @actions).get(name) is some(was) and candidates.has(was.phrase) {
+    succeeds and @actions.get(name) == Action { ..was, cost, candidates }
+  }
 
   if @actions.get(name) is some(action) and candidates.has(action.phrase) {
     @actions[name] = Action { ..action, cost, candidates }
@@ -134,6 +149,11 @@ pub fn Vocabulary.put_action(edit self, name: ActionName, cost: Cost, candidates
 
 pub fn Vocabulary.choose_phrase(edit self, name: Str, phrase: Words) {
   claim spares_others(old self, self, name)
+  claim if succeeds {
+    (old @actions).get(name) is some(was)
+      and @actions.get(name) is some(now)
+      and now == Action { ..was, phrase, test: now.test }
+  }
 
   action = @action(name)
   if phrase == action.phrase { return }
@@ -147,6 +167,7 @@ pub fn Vocabulary.choose_phrase(edit self, name: Str, phrase: Words) {
 
 pub fn Vocabulary.remove_action(edit self, name: Str) {
   claim spares_others(old self, self, name)
+  claim succeeds == (old @actions).has(name) and not @actions.has(name)
 
   _ = @action(name)
   @change_phrase(name, none)
@@ -186,6 +207,7 @@ fn Vocabulary.change_phrase(edit self, name: Str, take changed: Action?) {
     @phrase_of(name) != now.phrase and @is_first_test(name, now)
   }
 
+  claim identical(@actions.get(name), changed)
   claim reopens_similar(old self, self)
   claim spares_others(old self, self, name)
 
@@ -205,6 +227,14 @@ fn Vocabulary.change_phrase(edit self, name: Str, take changed: Action?) {
 
 // Starts an action's test again, as after a noisy sitting or a change in the speaker's voice.
 pub fn Vocabulary.retest(edit self, name: Str) {
+  claim every other: Text {
+    other == name or @actions.get(other) == (old @actions).get(other)
+  }
+
+  claim if (old @actions).get(name) is some(was) {
+    @actions.get(name) == Action { ..was, test: Test { repeats_due: 3 } }
+  }
+
   @actions[name] = Action { ..@action(name), test: full_test }
 }
 
