@@ -16,6 +16,7 @@ import ./action_routes
 import ./approval
 import ./approval_routes
 import ./fitting_routes
+import ./sitting
 import ./sitting_routes
 import ./state { database }
 
@@ -23,7 +24,9 @@ import ./state { database }
 claim never uses private_rows.read_as except [access.participant, state.State.rules]
 claim never uses access.participant except [access.viewer, access.editor]
 
-// A list is only approved because the speaker asked for that.
+// A sitting's limit, each answer and each approval come only from the request that's meant for it.
+claim never uses sitting.Sitting.start except [sitting_routes.start]
+claim never uses sitting.Sitting.answer except [sitting_routes.answer]
 claim never uses approval.Approval.new except [approval_routes.approve]
 
 fn add_routes(edit router: http.Router<Text>) {

@@ -40,6 +40,7 @@ pub fn Sitting.start(limit: PromptLimit, home: Vocabulary, prompt_id: Str) -> Si
 // The prompt that awaits an answer.
 pub fn Sitting.prompt(self) -> Prompt? {
   claim if result is some(prompt) { @prompts.has(prompt) }
+  claim if @ending is not none { result is none }
 
   if @ending is none { @prompts.last() } else { none }
 }
@@ -108,6 +109,18 @@ pub fn Sitting.stop(edit self) {
 }
 
 fn Sitting.advance(edit self, home: Vocabulary, prompt_id: Str) {
+  // A prompt is for the phrase that its action has now, and that phrase's test is open.
+  claim every prompt in @prompts[(old @prompts).size..] {
+    home.actions.get(prompt.action) is some(action)
+      and action.phrase == prompt.phrase
+      and action.test.repeats_due > 0
+  }
+
+  // It only ends at his limit, or when nothing is left to test.
+  claim if @prompts.size == (old @prompts).size {
+    @prompts.size == @limit or every name, _ in home.actions { home.status(name) is not :testing }
+  }
+
   match next_action(home, @prompts.last()?.action) {
     none => @ending = :nothing_to_test
     some(_) if @prompts.size >= @limit => @ending = :limit_reached

@@ -32,6 +32,10 @@ data SittingReply {
 SittingReply is Json { writes_null = true }
 
 fn reply_for(latest: Sitting, home: Vocabulary) -> SittingReply {
+  // He's shown the phrase that his answer will count for, and none once the sitting has ended.
+  claim result.prompt?.phrase == latest.prompt()?.phrase.text
+  claim result.prompt?.id == latest.prompt()?.id
+
   SittingReply {
     max_prompts: latest.limit,
     prompts_given: latest.prompts.size,
@@ -48,6 +52,8 @@ data NewSitting is Json { max_prompts: PromptLimit }
 
 // An open sitting isn't replaced, or a client that retried would start his count again.
 fn start(caller: SignedIn<Text>, request: Request, id: Str, new: NewSitting) -> Response {
+  claim before Sitting.start(limit, _, _) { limit == new.max_prompts }
+
   database.write(request, caller, (state, tx) => {
     speaker = access.speaker(state, tx, id)
     if speaker.sitting(state) is some(latest) and latest.ending is none {
@@ -74,6 +80,10 @@ data Answer is Json { prompt: Text, heard: Transcript }
 data AnswerReply is Json { outcome: Outcome, sitting: format.Flat<SittingReply> }
 
 fn answer(caller: SignedIn<Text>, request: Request, id: Str, given: Answer) -> Response {
+  claim before Sitting.answer(_, _, prompt_id, words, _) {
+    prompt_id == given.prompt and words == Words(given.heard)
+  }
+
   heard = Words(given.heard)
   database.write(request, caller, (state, tx) => {
     speaker = access.speaker(state, tx, id)
