@@ -135,6 +135,10 @@ fn change(
   id: Str,
   make_edit: fn(edit Vocabulary) -> Response fails error.Error,
 ) -> Response {
+  // A retry gets its stored reply without running the change, even if the caller has been
+  // dismissed.
+  _ = access.viewer(database.state().value, caller, id)
+
   database.write(request, caller, (state, tx) => {
     var home = access.editor(state, tx, id).vocabulary(state)
     response = make_edit(edit home)

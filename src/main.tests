@@ -360,6 +360,20 @@ test "a dismissed installer gets 404 from every route, even with a valid request
   })
 }
 
+test "an installer's retry shows the actions only while they're still the installer"
+    with scenarios {
+  with_server(() => {
+    (sam, ida, fitting) = set_up_home()
+    keyed = ida.with_header("idempotency-key", "retest")
+    first = keyed.post("{fitting}/actions/bed/retest", "")
+    _ = choose(sam, fitting, "bed", "sit me upright")
+    expect keyed.post("{fitting}/actions/bed/retest", "").body == first.body
+
+    _ = sam.delete(each("{fitting}/installer", fitting))
+    expect keyed.post("{fitting}/actions/bed/retest", "").status() == 404
+  })
+}
+
 test "an old session needs the password to delete the account" with scenarios {
   with_server(() => {
     sam = sign_up("sam")
