@@ -20,6 +20,8 @@ pub spec fn takes_part(state: State, member_id: Str, id: Str) -> Bool {
 // Anyone else gets 404, as if the fitting didn't exist.
 pub fn participant(state: State, member_id: Str, id: Str) -> Participant {
   claim if succeeds { takes_part(state, member_id, result.reader.owner) }
+  claim succeeds == takes_part(state, member_id, id)
+  claim if succeeds { result.reader.owner == id }
 
   fitting = error.found(state.fittings.get(id))
   if not fitting.includes(member_id) { fail error.not_found() }
@@ -40,12 +42,40 @@ pub fn editor(state: State, tx: Tx, id: Str) -> Participant {
 
 // For a change that only the speaker may make.
 pub fn speaker(state: State, tx: Tx, id: Str) -> Participant {
+  claim succeeds == (state.fittings.row(id)?.speaker.id == tx.user_id)
+
   who = editor(state, tx, id)
   if who.fitting.speaker.id != tx.user_id {
     fail error.forbidden("only the speaker may do that", code: "speaker_only")
   }
 
   who
+}
+
+// **Nothing to learn.** An outsider is refused just as on a server that has no fittings at all.
+// Nothing calls this, since it's only here to be proved.
+pub fn tells_outsider_nothing(
+  state: State,
+  caller: SignedIn<Text>,
+  tx: Tx,
+  id: Str,
+) -> ProofOnly<Bool> fails nothing {
+  claim result
+
+  empty = State {}
+  reads = (refusal(() => viewer(state, caller, id)), refusal(() => viewer(empty, caller, id)))
+  edits = (refusal(() => editor(state, tx, id)), refusal(() => editor(empty, tx, id)))
+  decides = (refusal(() => speaker(state, tx, id)), refusal(() => speaker(empty, tx, id)))
+  proof_only(
+    (takes_part(state, caller.id, id) or identical(reads.0, reads.1))
+      and (takes_part(state, tx.user_id, id)
+        or (identical(edits.0, edits.1) and identical(decides.0, decides.1)))
+  )
+}
+
+fn refusal(admit: fn() -> Participant fails error.Error) -> error.Error? {
+  _ = admit() catch failure { return failure }
+  none
 }
 
 pub fn Participant.vocabulary(self, state: State) -> Vocabulary {

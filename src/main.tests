@@ -4,6 +4,7 @@ import tasks
 import server/access_test { Customer }
 import server/request_search
 import server/scenarios { Reply, TestClient, anonymous, as_user, day, kill, start, wait }
+import server/two_worlds
 
 fn with_server(scenario: fn()) { scenarios.run(main, scenario) }
 
@@ -418,4 +419,34 @@ test "each route keeps customers apart" with scenarios {
 
 test "no sequence of requests breaks a rule" (seed: request_search.Seed) with scenarios {
   request_search.run(with_server, seed, set_up_customer)
+}
+
+// Takes a home from its first sitting to an approved list, and leaves a prompt waiting.
+fn finish_fitting(speaker: TestClient, fitting: Str) -> Reply {
+  _ = sit(speaker, fitting, 20, said => said.replace("bed", "bet"))
+  expect approve(speaker, fitting, speaker.get("{fitting}/draft")).status() == 200
+  _ = speaker.post("{fitting}/actions/bed/retest", "")
+  start_sitting(speaker, fitting, 2)
+}
+
+test "a stranger can't tell that a fitting exists" with scenarios {
+  set_time_limit(5m)
+  two_worlds.run(with_server, worlds => {
+    (sam, bo) = (sign_up("sam"), sign_up("bo"))
+    _ = worlds.secretly(owner: sam, outsiders: [bo, anonymous()], () => {
+      fitting = create_fitting(sam)
+      _ = put_action(sam, fitting, "bed", 6, ["bed up", "sit me upright"])
+      _ = finish_fitting(sam, fitting)
+      sam.get(fitting)
+    })
+  })
+}
+
+test "a dismissed installer can't tell what has happened since" with scenarios {
+  set_time_limit(5m)
+  two_worlds.run(with_server, worlds => {
+    (sam, ida, fitting) = set_up_home()
+    _ = sam.delete("{fitting}/installer")
+    _ = worlds.secretly(owner: sam, outsiders: [ida], () => finish_fitting(sam, fitting))
+  })
 }
