@@ -182,5 +182,7 @@ fn Mishearings.is_transcript_of(self, transcript: Words, phrase: Words) -> Bool 
 
 // Whether `heard` could be taken for `phrase`, because it has come from it or sounds like it.
 pub fn Mishearings.is_mistakable(self, heard: Words, phrase: Words) -> Bool {
+  claim result == (@can_mean(heard, phrase) or heard.sound().is_like(phrase.sound()))
+
   @is_transcript_of(heard, phrase) or heard.sound().is_like(phrase.sound())
 }
