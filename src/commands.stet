@@ -167,8 +167,6 @@ pub fn CommandList.confusions(self, mishearings: Mishearings) -> List<Confusion>
 
   var found = List<Confusion>()
   for at, later in @commands {
-    invariant every i in 0..at, j in 0..i { @warns(found, j, i, mishearings) }
-
     for done, earlier in @commands[..at] {
       invariant every i in 0..at, j in 0..i { @warns(found, j, i, mishearings) }
       invariant every j in 0..done { @warns(found, j, at, mishearings) }
