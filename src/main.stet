@@ -24,9 +24,10 @@ import ./state { database }
 claim never uses private_rows.read_as except [access.participant, state.State.rules]
 claim never uses access.participant except [access.viewer, access.editor]
 
-// A sitting's limit, each answer and each approval come only from the request that's meant for it.
+// Starting, answering, stopping and approving each come only from the request that's meant for it.
 claim never uses sitting.Sitting.start except [sitting_routes.start]
 claim never uses sitting.Sitting.answer except [sitting_routes.answer]
+claim never uses sitting.Sitting.stop except [sitting_routes.stop]
 claim never uses approval.Approval.new except [approval_routes.approve]
 
 fn add_routes(edit router: http.Router<Text>) {

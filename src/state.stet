@@ -155,15 +155,14 @@ pub State is saved_state.Stored {
       tx.keeps_rule("only the speaker changes the approved list", speaker_approves)
     proved require kept_speaker_approves
 
-    rows_stay = vocabularies.all_changes(
-      before.vocabularies,
-      (id, _, now) => after.is_in_place(id, now),
-    )
+    leaves_nothing = fittings.all_changes(before.fittings, (id, _, now) => {
+      now is not none or not (vocabularies.has(id) or sittings.has(id) or approvals.has(id))
+    })
+
+    rows_stay = leaves_nothing
+      and vocabularies.all_changes(before.vocabularies, (id, _, now) => after.is_in_place(id, now))
       and sittings.all_changes(before.sittings, (id, _, now) => after.is_in_place(id, now))
       and approvals.all_changes(before.approvals, (id, _, now) => after.is_in_place(id, now))
-      and fittings.all_changes(before.fittings, (id, _, now) => {
-        now is not none or not (vocabularies.has(id) or sittings.has(id) or approvals.has(id))
-      })
 
     kept_rows_stay = tx.keeps_rule("a fitting's rows last just as long as it does", rows_stay)
     proved require kept_rows_stay
