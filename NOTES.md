@@ -12,6 +12,9 @@
 - **When do two phrases resemble each other, and which actions need confirmation?** The spec doesn't
   say. README.md has our rules, whose numbers are guesses that haven't been tried on a real
   recognizer. The spelling rules are for English.
+- **What should happen once a fitting has 2,000 different mishearings?** An answer with a new one is
+  refused, so that miss isn't recorded or counted, and the prompt waits for another try. A phrase
+  could then pass despite it. It takes about 200 badly heard phrases to get there.
 
 ## Rules that must always hold
 1. Nothing that the recognizer has been recorded as hearing can mean two actions in my list.
@@ -37,6 +40,9 @@
 - The speaker chooses the number of prompts each time that he starts a sitting. It stays open until
   it ends or he stops it, and only the latest is kept.
 - If a phrase is replaced while its prompt is waiting, the answer is recorded for the old phrase.
+- Beside the approved list, each confused pair of commands is shown once, with one transcript that
+  they share.
+- A retry of an edit to the actions gets 404 once its caller has no part in the fitting.
 - An installer needn't agree to be named, and may leave at any time. A fitting has one at most.
 - Deleting a speaker's account deletes his fittings. Deleting an installer's leaves them.
 - A speaker has at most 20 fittings. A fitting has at most 100 actions and 2,000 different

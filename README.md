@@ -78,25 +78,47 @@ the same `Idempotency-Key` header.
 
 ## What's proved, and what's tested
 
+The numbers are those of the rules in NOTES.md. "No route" covers routes that are added later too.
+
 Proved:
-- No transcript triggers two commands in a list. There's no draft while any recorded transcript
-  could mean two of its phrases, and no edit of the actions removes a mishearing from the record.
-- There's a draft exactly when there are actions and all have passed. It has a command for each,
-  and those that cost 8 or more ask for confirmation.
-- When an action gains, changes or loses its phrase, every other phrase that resembles the old or
-  the new one starts its test again, and the others are left alone. Phrases that share a transcript
-  always resemble each other. The rest of what counts as resembling is only tested.
-- A sitting never holds more prompts than the limit that it started with, and only picks phrases
-  whose tests are open.
-- No route lets anyone but the speaker change the approved list or a sitting. Only he and his
-  installer can read those, or read or change the actions. This trusts the library's sign-in and store.
+1. **One meaning.** No transcript triggers two commands in a list, and there's no draft while any
+   recorded transcript could mean two of its phrases. A command's triggers are exactly its phrase
+   and the mishearings that came more than once, apart from silence. No route forgets a mishearing
+   while its fitting exists, saves an answer without its mishearing, or records one that no answer
+   gave. Every pair of approved commands that comes to share a transcript is shown beside the list.
+2. **Retesting.** When an action gains, changes or loses its phrase, every other phrase that
+   resembles the old or the new one starts its test again, and the others are left alone. This is
+   proved of each edit of the actions, and not of what a route then saves.
+3. **Short sittings.** A sitting's limit is the number that he sent, and it never holds more prompts
+   than that. No route replaces an open sitting, changes its limit or takes a prompt off its count.
+   Only phrases whose tests are open are picked.
+4. **Approval.** No route lets anyone but the speaker change the approved list, or stores any list
+   but the draft of that moment. An approval is made only if he sent that draft's fingerprint, which
+   is a hash of the whole list as it's shown. That no two lists have the same hash rests on SHA-256.
+5. **Passing.** There's a draft exactly when there are actions and all have passed, and it has a
+   command for each. A newly chosen phrase needs one hearing, or three if it resembles another or
+   was ever misheard. No route saves it with none due. While it stays in use, no route lowers what's
+   due, except by one when the speaker is prompted with that very phrase and recognized. A miss
+   makes three due. A command asks for confirmation exactly if it costs 8 or more, or costs 4 or
+   more and resembles another.
+6. **Privacy.** No route lets anyone but the speaker change a sitting, or anyone but him and his
+   installer change the actions, or read those, the sitting or the approved list. The access check
+   lets both of them in, and refuses an outsider just as if there were no fittings at all.
+
+The proofs trust the library's sign-in and store, and say nothing of timing. They take it as given
+which words are the same and which sound alike. They end at the values that a reply is made from.
 
 Only tested:
-- How text is normalized, how answers move a test along, the order of prompts and replacements,
-  and confirmation for costs under 8.
-- That the routes pass on what was sent and show what was stored, that an open sitting can't be
-  restarted, and that the list he approves is the one that he was shown.
+- How text is normalized, which words sound alike, when a phrase has been misheard in too many ways,
+  and the order of prompts and replacements.
+- That the routes accept valid requests, pass on an action's cost and phrases, and send the replies
+  that were made.
+- That no route tells a stranger that a fitting exists, or a dismissed installer what has happened
+  since, and that such an installer's retry is refused. No proof stops a new route from showing a
+  fitting's own name and people, or whether it has a sitting or a list.
 - Races, crashes and retries, in simulation. A script takes 100 actions with 900 long mishearings
   through the built server.
 
-The limits on sizes, which NOTES.md lists, are checked at run time.
+The limits on sizes, which NOTES.md lists, are checked at run time. The rules in src/state.stet are
+checked at every change as well as proved, except that the approved list is the draft, which is only
+proved, and a speaker's quota of fittings, which is only checked.
