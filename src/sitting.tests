@@ -52,3 +52,11 @@ test "an answer to any other prompt, or after the end, records nothing" {
   expect sitting.answer(edit home, "b", Words("bed up"), "c") fails error.Error { status: 409, .. }
   expect home == before and sitting.ending == :stopped
 }
+
+test "a confusion is found however many mishearings came before it" {
+  var home = new_home()
+  for number in 0..2_000 { _ = home.hear(Words("phrase {number}"), Words("noise")) }
+
+  _ = sit(edit home, 100, said => said.replace("blinds", "bed"))
+  expect home.status("bed") == :confused and home.status("blinds") == :confused
+}
