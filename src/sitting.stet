@@ -61,10 +61,9 @@ pub fn Sitting.answer(
       and home.follows(old home, Hearing { phrase: asked.phrase, heard })
   }
 
-  // The waiting prompt can always be answered, unless the record is full.
-  claim if (old self).prompt()?.id == prompt_id and (old home).mishearings.size() < 2_000 {
-    succeeds
-  }
+  // **Every try counts.** The waiting prompt takes its answer, whatever was heard. If it didn't, he
+  // would have to say it again, and the miss would be lost.
+  claim succeeds == ((old self).prompt()?.id == prompt_id)
 
   prompt = @prompt() else fail error.conflict("the sitting has ended", code: "sitting_ended")
   if prompt.id != prompt_id {
