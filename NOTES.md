@@ -12,9 +12,9 @@
 - **When do two phrases resemble each other, and which actions need confirmation?** The spec doesn't
   say. README.md has our rules, whose numbers are guesses that haven't been tried on a real
   recognizer. The spelling rules are for English.
-- **What should happen once a fitting has 2,000 different mishearings?** An answer with a new one is
-  refused, so that miss isn't recorded or counted, and the prompt waits for another try. A phrase
-  could then pass despite it. It takes about 200 badly heard phrases to get there.
+- **What should happen once a fitting has 2,000 different mishearings?** Every answer is still
+  recorded, but no new phrase is proposed or taken. So he has to finish with the phrases in use,
+  remove an action, or start another fitting. It takes about 200 badly heard phrases to get there.
 
 ## Rules that must always hold
 1. Nothing that the recognizer has been recorded as hearing can mean two actions in my list.
@@ -45,8 +45,8 @@
 - A retry of an edit to the actions gets 404 once its caller has no part in the fitting.
 - An installer needn't agree to be named, and may leave at any time. A fitting has one at most.
 - Deleting a speaker's account deletes his fittings. Deleting an installer's leaves them.
-- A speaker has at most 20 fittings. A fitting has at most 100 actions and 2,000 different
-  mishearings, after which an answer with a new one is refused. An action has 1 to 10 phrases of up
-  to 60 characters, a transcript up to 400 bytes, and a sitting 1 to 100 prompts.
+- A speaker has at most 20 fittings. A fitting has at most 100 actions, and takes no new phrase once
+  it has 2,000 different mishearings. An action has 1 to 10 phrases of up to 60 characters, a
+  transcript up to 400 bytes, and a sitting 1 to 100 prompts.
 - An action's name is 1 to 60 lower-case letters, digits, hyphens or underscores.
 - Only the first 64 sounds of a phrase or a transcript are compared for likeness.

@@ -53,10 +53,25 @@ test "an answer to any other prompt, or after the end, records nothing" {
   expect home == before and sitting.ending == :stopped
 }
 
-test "a confusion is found however many mishearings came before it" {
+fn home_with_full_record() -> Vocabulary {
   var home = new_home()
   for number in 0..2_000 { _ = home.hear(Words("phrase {number}"), Words("noise")) }
 
+  home
+}
+
+test "a confusion is found however many mishearings came before it" {
+  var home = home_with_full_record()
   _ = sit(edit home, 100, said => said.replace("blinds", "bed"))
   expect home.status("bed") == :confused and home.status("blinds") == :confused
+}
+
+test "a full record grows by ten mishearings for each action at most" {
+  var home = home_with_full_record()
+  for number in 0..50 {
+    for name in home.actions.keys() { home.retest(name) }
+    _ = sit(edit home, 1, _ => "noise {number}")
+  }
+
+  expect home.mishearings.size() == 2_030
 }

@@ -5,7 +5,10 @@ import ./mishearings { Hearing, Mishearings }
 import ./words { Words }
 
 pub const max_actions = 100
-pub const max_mishearings = 2_000
+
+// A fitting with this many different mishearings takes no new phrase. That bounds the record
+// without refusing an answer, since each phrase in use is given up on after a few more.
+const max_mishearings = 2_000
 
 // A test is failed by this many misses, each of which is a silence or a new mishearing.
 const max_misses = 3
@@ -143,7 +146,7 @@ pub fn Vocabulary.put_action(edit self, name: ActionName, cost: Cost, candidates
     fail error.conflict("a fitting has at most {max_actions} actions", code: "too_many_actions")
   }
 
-  phrase = candidates.first_where(each => @can_use(name, each)) else fail unusable()
+  phrase = candidates.first_where(each => @can_use(name, each)) else fail @unusable()
   @change_phrase(name, Action { cost, candidates, phrase, test: @first_test(name, phrase) })
 }
 
@@ -161,7 +164,7 @@ pub fn Vocabulary.choose_phrase(edit self, name: Str, phrase: Words) {
     fail error.conflict("that isn't one of the action's phrases", code: "not_a_candidate")
   }
 
-  if not @can_use(name, phrase) { fail unusable() }
+  if not @can_use(name, phrase) { fail @unusable() }
   @change_phrase(name, Action { ..action, phrase, test: @first_test(name, phrase) })
 }
 
@@ -173,7 +176,16 @@ pub fn Vocabulary.remove_action(edit self, name: Str) {
   @change_phrase(name, none)
 }
 
-fn unusable() -> error.Error {
+fn Vocabulary.is_full(self) -> Bool { @mishearings.size() >= max_mishearings }
+
+fn Vocabulary.unusable(self) -> error.Error {
+  if @is_full() {
+    return error.conflict(
+      "a fitting with {max_mishearings} different mishearings takes no new phrase, so start another",
+      code: "too_many_mishearings",
+    )
+  }
+
   error.conflict(
     "a phrase can't be another action's, confused with another's, or misheard in too many ways",
     code: "unusable_phrase",
@@ -182,7 +194,7 @@ fn unusable() -> error.Error {
 
 // Whether it's worth testing `phrase` for the action `name`, given what's already known.
 fn Vocabulary.can_use(self, name: Str, phrase: Words) -> Bool {
-  not @mishearings.is_hopeless(phrase) and not @is_confused(name, phrase)
+  not @is_full() and not @mishearings.is_hopeless(phrase) and not @is_confused(name, phrase)
 }
 
 // The actions, apart from `name`, whose phrases resemble `phrase`.
@@ -259,55 +271,40 @@ pub spec fn Vocabulary.follows(self, before: Vocabulary, answer: Hearing) -> Boo
 // Records what the recognizer heard when the speaker said `phrase`. If the phrase was replaced
 // while he was saying it, a mishearing is still recorded, but no test moves.
 pub fn Vocabulary.hear(edit self, phrase: Words, heard: Words) -> Outcome {
-  claim if succeeds { heard == phrase or @mishearings.was_heard_as(phrase, heard) }
+  claim heard == phrase or @mishearings.was_heard_as(phrase, heard)
   claim every name: Text { @phrase_of(name) == (old self).phrase_of(name) }
-  claim if succeeds { @follows(old self, Hearing { phrase, heard }) }
-  claim if fails { identical(self, old self) and @mishearings.size() >= 2_000 }
+  claim @follows(old self, Hearing { phrase, heard })
 
   // A recognition counts, and a miss means three more in a row.
-  claim if succeeds {
-    every name, was in old @actions {
-      if was.phrase == phrase {
-        @actions.get(name)?.test
-          == if not (old self).recognizes(phrase, heard) {
-            Test { repeats_due: 3, misses: was.test.misses + 1 }
-          } else {
-            Test { ..was.test, repeats_due: max(was.test.repeats_due - 1, 0) }
-          }
-      }
+  claim every name, was in old @actions {
+    if was.phrase == phrase {
+      @actions.get(name)?.test
+        == if not (old self).recognizes(phrase, heard) {
+          Test { repeats_due: 3, misses: was.test.misses + 1 }
+        } else {
+          Test { ..was.test, repeats_due: max(was.test.repeats_due - 1, 0) }
+        }
     }
   }
 
   // Another phrase is retested exactly if a new mishearing of one in use could be taken for it.
-  claim if succeeds {
-    every name, was in old @actions {
-      is_at_risk = result is :misheard
-        and (old @actions).any((_, action) => action.phrase == phrase)
-        and @mishearings.is_mistakable(heard, was.phrase)
-      if was.phrase != phrase {
-        @actions.get(name)?.test
-          == if is_at_risk { Test { ..was.test, repeats_due: 3 } } else { was.test }
-      }
+  claim every name, was in old @actions {
+    is_at_risk = result is :misheard
+      and (old @actions).any((_, action) => action.phrase == phrase)
+      and @mishearings.is_mistakable(heard, was.phrase)
+    if was.phrase != phrase {
+      @actions.get(name)?.test
+        == if is_at_risk { Test { ..was.test, repeats_due: 3 } } else { was.test }
     }
   }
 
-  claim if succeeds {
-    (result is :misheard) == (heard.text != "" and not (old self).recognizes(phrase, heard))
-  }
-
-  is_new = heard != phrase and @mishearings.times(phrase, heard) == 0
-  if is_new and @mishearings.size() >= max_mishearings {
-    fail error.conflict(
-      "a fitting records at most {max_mishearings} different mishearings",
-      code: "too_many_mishearings",
-    )
-  }
+  claim (result is :misheard) == (heard.text != "" and not (old self).recognizes(phrase, heard))
 
   outcome: Outcome = if heard == phrase {
     :exact
   } else if heard.is_silence() {
     :silence
-  } else if is_new {
+  } else if @mishearings.times(phrase, heard) == 0 {
     :misheard
   } else {
     :familiar

@@ -151,13 +151,33 @@ test "an answer for a replaced phrase is recorded, and moves no test" {
   expect home.choose_phrase("blinds", Words("blinds up")) fails error.Error { status: 409, .. }
 }
 
-test "a full record refuses a new mishearing, and still counts an old one" {
+test "a full record takes no new phrase, and still counts every answer" {
   var home = tested_home()
-  for number in 0..2_000 { home.mishearings.record(Words("{number}"), Words("noise")) }
+  for number in 0..1_999 { home.mishearings.record(Words("{number}"), Words("noise")) }
 
-  expect home.say("bed", ["bet up"]) fails error.Error { status: 409, .. }
+  home.choose_phrase("help", Words("emergency"))
+  home.say("bed", ["bet up"])
+  before = copy home
+  expect home.add(each("bed", "fan"), ["fan on"]) fails error.Error {
+    code: "too_many_mishearings",
+    ..,
+  }
+
+  expect home.choose_phrase("bed", Words("sit me upright")) fails error.Error {
+    code: "too_many_mishearings",
+    ..,
+  }
+
+  expect home == before and home.replacements("bed").is_empty()
+
+  expect home.hear(Words("bed up"), Words("head up")) == :misheard
   expect home.hear(Words("7"), Words("noise")) == :familiar
   expect home.hear(Words("bed up"), Words("bed up")) == :exact
+
+  // He can still finish with the phrases that he has.
+  home.put_action("bed", 9, [Words("bed up")])
+  home.retest("bed")
+  home.remove_action("blinds")
 }
 
 fn Vocabulary.proposed(self, name: Str) -> List<Text> {
