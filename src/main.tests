@@ -191,6 +191,14 @@ test "a sitting stops at the chosen number, even if the installer adds work" wit
   })
 }
 
+test "a recognizer that runs on has missed, and uses up the prompt" with scenarios {
+  with_server(() => {
+    (sam, _, fitting) = set_up_home()
+    expect sit(sam, fitting, 20, _ => "Thank you. ".repeat(50)).size == 9
+    expect sam.get("{fitting}/actions/bed").text_at("status") == "unreliable"
+  })
+}
+
 test "only the speaker starts, answers or stops a sitting" with scenarios {
   with_server(() => {
     (sam, ida, fitting) = set_up_home()
