@@ -5,6 +5,7 @@ import server/access_test { Customer }
 import server/request_search
 import server/scenarios { Reply, TestClient, anonymous, as_user, day, kill, start, wait }
 import server/two_worlds
+import ./words { Words }
 
 fn with_server(scenario: fn()) { scenarios.run(main, scenario) }
 
@@ -196,6 +197,24 @@ test "a recognizer that runs on has missed, and uses up the prompt" with scenari
     (sam, _, fitting) = set_up_home()
     expect sit(sam, fitting, 20, _ => "Thank you. ".repeat(50)).size == 9
     expect sam.get("{fitting}/actions/bed").text_at("status") == "unreliable"
+  })
+}
+
+type Repeats = Int where 1 <= it <= 500
+
+test "whatever is heard uses up the prompt, and is a miss unless it's the phrase" (
+  written: Text,
+  repeats: Repeats,
+) with scenarios {
+  with_server(() => {
+    (sam, _, fitting) = set_up_home()
+    heard = written.first_bytes(20).repeat(repeats)  // Even with escapes, this fits in a request.
+    reply = answer(sam, fitting, start_sitting(sam, fitting, 1), heard)
+    expect reply.text_at("ended") == "limit_reached"
+
+    misses = if Words(heard) == Words("bed up") { 0 } else { 1 }
+    bed = sam.get("{fitting}/actions/bed")
+    expect bed.int_at("mishearings.size") == misses and bed.int_at("repeats_due") == 2 + misses
   })
 }
 
