@@ -35,7 +35,8 @@
 - Mishearings stay with their phrase for the life of the fitting, even if its action is removed. So
   two phrases that were confused once can't be used together again.
 - A phrase that has been misheard in 10 different ways is unreliable for good.
-- Silence is a miss, but never a trigger or a confusion.
+- Silence is a miss, but never a trigger or a confusion. A transcript with over 400 bytes of words
+  counts as silence.
 - A new mishearing also makes three more hearings due for any phrase that it could be taken for.
 - The speaker chooses the number of prompts each time that he starts a sitting. It stays open until
   it ends or he stops it, and only the latest is kept.
@@ -46,7 +47,7 @@
 - An installer needn't agree to be named, and may leave at any time. A fitting has one at most.
 - Deleting a speaker's account deletes his fittings. Deleting an installer's leaves them.
 - A speaker has at most 20 fittings. A fitting has at most 100 actions, and takes no new phrase once
-  it has 2,000 different mishearings. An action has 1 to 10 phrases of up to 60 characters, a
-  transcript up to 400 bytes, and a sitting 1 to 100 prompts.
+  it has 2,000 different mishearings. An action has 1 to 10 phrases of up to 60 characters, and a
+  sitting 1 to 100 prompts.
 - An action's name is 1 to 60 lower-case letters, digits, hyphens or underscores.
 - Only the first 64 sounds of a phrase or a transcript are compared for likeness.

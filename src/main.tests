@@ -226,7 +226,6 @@ test "only the speaker starts, answers or stops a sitting" with scenarios {
 
     first = start_sitting(sam, fitting, 5)
     expect answer(ida, fitting, first, "bed up").status() == 403
-    expect answer(sam, fitting, first, "a".repeat(401)).status() == 400
     expect ida.post("{fitting}/sitting/stop", "").status() == 403
     expect sam.post("{fitting}/sitting/stop", "").text_at("ended") == "stopped"
 

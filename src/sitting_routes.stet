@@ -74,17 +74,17 @@ fn show(caller: SignedIn<Text>, request: Request, id: Str) -> SittingReply {
   })
 }
 
-type Transcript = Text where Words(it).text.size <= 400, "must have at most 400 bytes of words"
-
-data Answer is Json { prompt: Text, heard: Transcript }
+data Answer is Json { prompt: Text, heard: Text }
 data AnswerReply is Json { outcome: Outcome, sitting: format.Flat<SittingReply> }
 
 fn answer(caller: SignedIn<Text>, request: Request, id: Str, given: Answer) -> Response {
   claim before Sitting.answer(_, _, prompt_id, words, _) {
-    prompt_id == given.prompt and words == Words(given.heard)
+    sent = Words(given.heard)
+    prompt_id == given.prompt
+      and if sent.text.size <= 400 { words == sent } else { words.text == "" }
   }
 
-  heard = Words(given.heard)
+  heard = Words.from_transcript(given.heard)
   database.write(request, caller, (state, tx) => {
     speaker = access.speaker(state, tx, id)
     var latest = error.found(speaker.sitting(state)), home = speaker.vocabulary(state)

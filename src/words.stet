@@ -19,6 +19,15 @@ pub fn Words.new(written: Str) -> Words {
   Words { text: unicode.nfc(unicode.words(plain).join(" ")) }
 }
 
+const max_transcript_bytes = 400
+
+// What the recognizer heard. Anything too long to be a command counts as silence, so it's a miss
+// that takes no room and can't become a trigger.
+pub fn Words.from_transcript(heard: Str) -> Words {
+  words = Words(heard)
+  if words.text.size <= max_transcript_bytes { words } else { Words { text: "" } }
+}
+
 pub fn Words.is_silence(self) -> Bool { @text.is_empty() }
 
 fn is_spoken(char: Char) -> Bool {

@@ -15,6 +15,11 @@ test "words that are sent back are the same words" (written: Text) {
   expect Words(words.text) == words
 }
 
+test "a transcript of over 400 bytes of words counts as silence" {
+  expect Words.from_transcript("A".repeat(400) + "!").text == "a".repeat(400)
+  expect Words.from_transcript(each("a".repeat(401), "é".repeat(201))).is_silence()
+}
+
 fn are_alike(one: Str, other: Str) -> Bool { Words(one).sound().is_like(Words(other).sound()) }
 
 test "phrases that are easily confused sound alike" {
