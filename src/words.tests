@@ -10,6 +10,10 @@ test "case, punctuation and spacing make no difference" {
   expect Words(" ?! ").is_silence()
 }
 
+test "an apostrophe makes no difference, however it's typed" {
+  expect Words("Don{each("'", "’", "‘", "´", "`", "＇")}t disturb").text == "dont disturb"
+}
+
 test "words that are sent back are the same words" (written: Text) {
   words = Words(written)
   expect Words(words.text) == words
