@@ -14,6 +14,16 @@ test "an apostrophe makes no difference, however it's typed" {
   expect Words("Don{each("'", "’", "‘", "´", "`", "＇")}t disturb").text == "dont disturb"
 }
 
+test "every word begins with a letter or a digit, whatever character is written" {
+  for code in u32(0)..0x20000 {
+    char = Char.of(code) else continue
+    for word in unicode.words(Words("{char} a {char}b").text) {
+      expect word.chars.first() is some(first)
+        and (unicode.is_letter(first) or unicode.is_digit(first))
+    }
+  }
+}
+
 test "words that are sent back are the same words" (written: Text) {
   words = Words(written)
   expect Words(words.text) == words
