@@ -9,10 +9,14 @@ pub Words is Equal
 pub Words is store.Row
 
 pub fn Words.new(written: Str) -> Words {
-  var plain = ""
-  for char in unicode.nfkc(unicode.fold_full(unicode.nfkc(written))).chars {
-    if char is '\'' | '’' or unicode.is_default_ignorable(char) { continue }
-    plain.push_char(if is_spoken(char) { char } else { ' ' })
+  // Some keyboards use ´ for an apostrophe, and NFKC would split it into a space and an accent.
+  folded = unicode.nfkc(unicode.fold_full(unicode.nfkc(written.replace("´", "'"))))
+
+  var plain = "", is_in_word = false
+  for char in folded.chars {
+    if char is '\'' | '’' | '‘' | '`' or unicode.is_default_ignorable(char) { continue }
+    is_in_word = unicode.is_letter(char) or unicode.is_digit(char) or (is_in_word and is_mark(char))
+    plain.push_char(if is_in_word { char } else { ' ' })
   }
 
   // Dropping a character can leave an accent next to a letter that it combines with.
@@ -30,12 +34,7 @@ pub fn Words.from_transcript(heard: Str) -> Words {
 
 pub fn Words.is_silence(self) -> Bool { @text.is_empty() }
 
-fn is_spoken(char: Char) -> Bool {
-  unicode.is_letter(char)
-    or unicode.is_digit(char)
-    or is_accent(char)
-    or unicode.category(char) is :spacing_mark
-}
+fn is_mark(char: Char) -> Bool { is_accent(char) or unicode.category(char) is :spacing_mark }
 
 fn is_accent(char: Char) -> Bool { unicode.category(char) is :nonspacing_mark }
 
