@@ -181,7 +181,7 @@ fn Vocabulary.is_full(self) -> Bool { @mishearings.size() >= max_mishearings }
 fn Vocabulary.unusable(self) -> error.Error {
   if @is_full() {
     return error.conflict(
-      "a fitting with {max_mishearings} different mishearings takes no new phrase, so start another",
+      "a fitting with {max_mishearings} different mishearings takes no new phrase",
       code: "too_many_mishearings",
     )
   }
