@@ -15,6 +15,12 @@
 - **What should happen once a fitting has 2,000 different mishearings?** Every answer is still
   recorded, but no new phrase is proposed or taken. So he has to finish with the phrases in use,
   remove an action, or start another fitting. It takes about 200 badly heard phrases to get there.
+- **Should "Wi-Fi" and "WiFi", or "bed up" and "bedup", be one transcript?** They're two, so each
+  may trigger a different action, and the home's controller has to keep them apart as we do.
+- **Should he be prompted with a phrase as it was typed?** He's shown only its words, so "heat to
+  21.5" is "heat to 21 5", and "freezer -5" is "freezer 5". The installer has to spell signs out.
+- **Should an installer have to agree to be named?** They needn't, so any member can put fittings in
+  another's list, and can find out whether a name is in use.
 
 ## Rules that must always hold
 1. Nothing that the recognizer has been recorded as hearing can mean two actions in my list.
@@ -27,7 +33,6 @@
 6. Only I and my installer can see or change my fitting.
 
 ## Other rules
-- Case, punctuation and spacing are ignored in phrases and transcripts. "2" and "two" differ.
 - An action starts with the first of its phrases that isn't known to be confused with another
   action's, and keeps its phrase through an edit that still lists it. If none will do, it's refused.
 - The service proposes only phrases that were listed, and never switches by itself. Those that were
@@ -37,14 +42,15 @@
 - A phrase that has been misheard in 10 different ways is unreliable for good.
 - Silence is a miss, but never a trigger or a confusion. A transcript with over 400 bytes of words
   counts as silence.
-- A new mishearing also makes three more hearings due for any phrase that it could be taken for.
+- A new mishearing of a phrase in use also makes three more hearings due for any other that it could
+  be taken for.
 - The speaker chooses the number of prompts each time that he starts a sitting. It stays open until
   it ends or he stops it, and only the latest is kept.
 - If a phrase is replaced while its prompt is waiting, the answer is recorded for the old phrase.
 - Beside the approved list, each confused pair of commands is shown once, with one transcript that
   they share.
 - A retry of an edit to the actions gets 404 once its caller has no part in the fitting.
-- An installer needn't agree to be named, and may leave at any time. A fitting has one at most.
+- An installer may leave at any time. A fitting has one at most.
 - Deleting a speaker's account deletes his fittings. Deleting an installer's leaves them.
 - A speaker has at most 20 fittings. A fitting has at most 100 actions, and takes no new phrase once
   it has 2,000 different mishearings. An action has 1 to 10 phrases of up to 60 characters, and a

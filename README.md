@@ -65,6 +65,10 @@ the same `Idempotency-Key` header.
 
 ## How it decides
 
+- **Words.** Phrases and transcripts are put in Unicode's NFKC form and case-folded. Apostrophes are
+  dropped, and any other run of punctuation, symbols or spaces is one break between words. So
+  "Lights, on!" is "lights on", but "Wi-Fi" isn't "WiFi", and "2" isn't "two". The home's controller
+  has to do the same before it looks a transcript up in the list.
 - **Resemblance.** Two phrases resemble each other if they share a transcript, if they sound alike,
   or if one was misheard as something that sounds like the other. Words sound alike if at most two
   fifths of a rough phonetic spelling differs, as with "blinds up" and "bed up".
@@ -91,7 +95,8 @@ Proved:
    proved of each edit of the actions, and not of what a route then saves.
 3. **Short sittings.** A sitting's limit is the number that he sent, and it never holds more prompts
    than that. No route replaces an open sitting, changes its limit or takes a prompt off its count.
-   Only phrases whose tests are open are picked.
+   Only phrases whose tests are open are picked. A sitting takes the answer to its waiting prompt,
+   whatever was heard, though one of over 400 bytes counts as silence.
 4. **Approval.** No route lets anyone but the speaker change the approved list, or stores any list
    but the draft of that moment. An approval is made only if he sent that draft's fingerprint, which
    is a hash of the whole list as it's shown. That no two lists have the same hash rests on SHA-256.
@@ -110,7 +115,7 @@ which words are the same and which sound alike. They end at the values that a re
 
 Only tested:
 - How text is normalized, which words sound alike, when a phrase has been misheard in too many ways,
-  and the order of prompts and replacements.
+  that a confused or unreliable one isn't prompted, and the order of prompts and replacements.
 - That the routes accept valid requests, pass on an action's cost and phrases, and send the replies
   that were made.
 - That no route tells a stranger that a fitting exists, or a dismissed installer what has happened
