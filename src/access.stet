@@ -6,11 +6,12 @@ import server/private_rows { Private, Reader }
 import server/saved_state { Tx }
 import ./sitting { Sitting }
 import ./approval { Approval }
+import ./daily_use { UseLog }
 import ./state { Fitting, State }
 import ./vocabulary { Vocabulary }
 
 // The speaker or the installer of one fitting.
-pub check Participant { reader: Reader, pub readonly fitting: Fitting }
+pub check Participant { reader: Reader, pub readonly fitting: Fitting, is_speaker: Bool }
 
 pub spec fn takes_part(state: State, member_id: Str, id: Str) -> Bool {
   state.fittings.row(id) is some(fitting)
@@ -25,7 +26,11 @@ pub fn participant(state: State, member_id: Str, id: Str) -> Participant {
 
   fitting = error.found(state.fittings.get(id))
   if not fitting.includes(member_id) { fail error.not_found() }
-  Participant { reader: private_rows.read_as(id), fitting }
+  Participant {
+    reader: private_rows.read_as(id),
+    fitting,
+    is_speaker: fitting.speaker.id == member_id,
+  }
 }
 
 pub fn viewer(state: State, caller: SignedIn<Text>, id: Str) -> Participant {
@@ -45,11 +50,14 @@ pub fn speaker(state: State, tx: Tx, id: Str) -> Participant {
   claim succeeds == (state.fittings.row(id)?.speaker.id == tx.user_id)
 
   who = editor(state, tx, id)
-  if who.fitting.speaker.id != tx.user_id {
+  who.check_is_speaker()
+  who
+}
+
+fn Participant.check_is_speaker(self) {
+  if not @is_speaker {
     fail error.forbidden("only the speaker may do that", code: "speaker_only")
   }
-
-  who
 }
 
 // **Nothing to learn.** An outsider is refused just as on a server that has no fittings at all.
@@ -88,6 +96,12 @@ pub fn Participant.sitting(self, state: State) -> Sitting? {
 
 pub fn Participant.approval(self, state: State) -> Approval? {
   @open(state.approvals.get(@reader.owner))
+}
+
+// Overheard talk is private, so the installer gets 403.
+pub fn Participant.use_log(self, state: State) -> UseLog {
+  @check_is_speaker()
+  @open(state.use_logs.get(@reader.owner)) else UseLog()
 }
 
 fn Participant.open<T: Copy + Owned>(self, stored: Private<T>?) -> T? {

@@ -8,6 +8,7 @@ import server/verbs { Verbs }
 import ./access
 import ./approval { Approval, ShownList }
 import ./commands
+import ./daily_use { UseLog }
 import ./mishearings { Mishearings }
 import ./state { database, State }
 
@@ -32,6 +33,7 @@ fn approve(caller: SignedIn<Text>, request: Request, id: Str, seen: Seen) -> Res
     home = access.speaker(state, tx, id).vocabulary(state)
     approved = Approval(home, seen.fingerprint, tx.now)
     state.approvals.put(id, Private(id, approved))
+    state.use_logs.put(id, Private(id, UseLog()))
     http.json_of(200, approval_reply(approved, home.mishearings))
   })
 }

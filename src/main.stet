@@ -19,6 +19,7 @@ import ./fitting_routes
 import ./sitting
 import ./sitting_routes
 import ./state { database }
+import ./use_routes
 
 // A fitting's private rows can only be read for someone who takes part in it, or to check a change.
 claim never uses private_rows.read_as except [access.participant, state.State.rules]
@@ -36,6 +37,7 @@ fn add_routes(edit router: http.Router<Text>) {
   action_routes.add_routes(edit router)
   sitting_routes.add_routes(edit router)
   approval_routes.add_routes(edit router)
+  use_routes.add_routes(edit router)
   router.health("/healthz", () => true)
 }
 

@@ -383,7 +383,7 @@ test "a dismissed installer gets 404 from every route, even with a valid request
       ida.delete("{fitting}/installer"),
       ida.delete(fitting),
     ]
-    expect replies.all(reply => reply.status() == 404)
+    expect (replies + try_daily_routes(ida, fitting)).all(reply => reply.status() == 404)
   })
 }
 
@@ -410,6 +410,150 @@ test "an old session needs the password to delete the account" with scenarios {
   })
 }
 
+fn says(client: TestClient, fitting: Str, heard: Str) -> Reply {
+  client.post("{fitting}/uses", json.object().put("heard", heard).finish())
+}
+
+// A use's state, followed by its reasons, as in "asking costly sitting".
+fn verdict(use: Reply) -> Text {
+  reasons = List.filled_by(use.int_at("reasons.size"), at => use.text_at("reasons.{at}"))
+  ([use.text_at("state")] + reasons).join(" ")
+}
+
+// The states of the listed uses, newest first.
+fn use_states(speaker: TestClient, fitting: Str) -> List<Text> {
+  listed = speaker.get("{fitting}/uses")
+  List.filled_by(listed.int_at("uses.size"), at => listed.text_at("uses.{at}.state"))
+}
+
+// Every action has passed, and "nurse" has become a trigger for "call nurse".
+fn set_up_tested_home() -> (TestClient, TestClient, Text) {
+  (sam, ida) = (sign_up("sam"), sign_up("ida"))
+  fitting = create_fitting(sam)
+  _ = hire(sam, fitting, "ida")
+  _ = put_action(ida, fitting, "bed-up", 8, ["bed up"])
+  _ = put_action(ida, fitting, "lights-on", 1, ["lights on"])
+  _ = put_action(ida, fitting, "lights-off", 3, ["lights off", "darkness please"])
+  _ = put_action(ida, fitting, "nurse", 6, ["call nurse"])
+
+  var nurse_prompts = 0
+  _ = sit(sam, fitting, 30, said => {
+    if said == "call nurse" { nurse_prompts += 1 }
+    if said == "call nurse" and nurse_prompts <= 2 { "nurse" } else { said }
+  })
+
+  (sam, ida, fitting)
+}
+
+fn approve_draft(speaker: TestClient, fitting: Str) {
+  expect approve(speaker, fitting, speaker.get("{fitting}/draft")).status() == 200
+}
+
+fn set_up_approved_home() -> (TestClient, TestClient, Text) {
+  (sam, ida, fitting) = set_up_tested_home()
+  approve_draft(sam, fitting)
+  (sam, ida, fitting)
+}
+
+// Calls each of the routes for daily use.
+fn try_daily_routes(client: TestClient, fitting: Str) -> List<Reply> {
+  [says(client, fitting, "lights on"), client.get("{fitting}/uses")]
+}
+
+test "daily use is the speaker's alone, and needs an approved list" with scenarios {
+  with_server(() => {
+    (sam, ida, fitting) = set_up_tested_home()
+    if each(true, false) {
+      approve_draft(sam, fitting)
+    } else {
+      for reply in try_daily_routes(sam, fitting) {
+        expect reply.status() == 409 and reply.text_at("error") == "not_approved"
+      }
+    }
+
+    expect try_daily_routes(ida, fitting).all(reply => reply.status() == 403)
+    expect try_daily_routes(sign_up("bo"), fitting).all(reply => reply.status() == 404)
+  })
+}
+
+test "a trigger runs or asks, anything else is ignored, and no test moves" with scenarios {
+  with_server(() => {
+    (sam, _, fitting) = set_up_approved_home()
+    actions = sam.get("{fitting}/actions")
+    lights = says(sam, fitting, "Lights, on!")
+    expect lights.status() == 201 and verdict(lights) == "run"
+    expect lights.text_at("heard") == "lights on" and lights.text_at("action") == "lights-on"
+    expect lights.json_at("corrected") == "false"
+    expect says(sam, fitting, "nurse").text_at("action") == "nurse"
+    expect verdict(says(sam, fitting, "Bed up")) == "asking costly"
+
+    for (heard, words) in [("Hello?", "hello"), ("", ""), ("lights on ".repeat(41), "")] {
+      use = says(sam, fitting, heard)
+      expect verdict(use) == "ignored" and use.json_at("action") == "null"
+      expect use.text_at("heard") == words
+    }
+
+    expect use_states(sam, fitting) == ["ignored", "ignored", "ignored", "asking", "run", "run"]
+    expect sam.get("{fitting}/actions").body == actions.body
+  })
+}
+
+test "a higher cost, a confusion and an open sitting are reasons to ask, and no other edit is"
+    with scenarios {
+  with_server(() => {
+    (sam, ida, fitting) = set_up_approved_home()
+    _ = put_action(ida, fitting, "bed-up", 1, ["sit me upright"])
+    _ = ida.delete("{fitting}/actions/nurse")
+    _ = put_action(ida, fitting, "lights-on", 7, ["lights on"])
+    expect verdict(says(sam, fitting, "bed up")) == "asking costly"
+    expect verdict(says(sam, fitting, "sit me upright")) == "ignored"
+    expect ["call nurse", "lights on"].all(heard => verdict(says(sam, fitting, heard)) == "run")
+
+    // Only a mishearing of a phrase in the approved list is a confusion.
+    expect sit(sam, fitting, 1, _ => "call nurse") == ["sit me upright"]
+    expect verdict(says(sam, fitting, "call nurse")) == "run"
+    _ = ida.post("{fitting}/actions/lights-off/retest", "")
+    expect sit(sam, fitting, 1, _ => "lights on") == ["lights off"]
+
+    _ = put_action(ida, fitting, "lights-on", 8, ["lights on"])
+    _ = start_sitting(sam, fitting, 1)
+    expect verdict(says(sam, fitting, "lights on")) == "asking costly confused sitting"
+    _ = sam.post("{fitting}/sitting/stop", "")
+    expect verdict(says(sam, fitting, "lights on")) == "asking costly confused"
+    expect verdict(says(sam, fitting, "lights off")) == "run"
+  })
+}
+
+test "the latest 100 uses are kept until he next approves, even the same list" with scenarios {
+  with_server(() => {
+    (sam, _, fitting) = set_up_approved_home()
+    for number in 0..102 { _ = says(sam, fitting, "{number}") }
+
+    kill()
+    start([])
+    listed = sam.get("{fitting}/uses")
+    expect listed.int_at("uses.size") == 100
+    for at in 0..100 { expect listed.text_at("uses.{at}.heard") == "{101 - at}" }
+
+    approve_draft(sam, fitting)
+    expect sam.get("{fitting}/uses").json_at("uses") == "[]"
+  })
+}
+
+test "whatever fails, a retry is the same use" with scenarios {
+  set_time_limit(120s)
+  with_server(() => {
+    (sam, _, fitting) = set_up_approved_home()
+    keyed = sam.with_header("idempotency-key", "first use")
+    first = simulate(() => says(keyed, fitting, "lights on"))
+    retry = says(keyed, fitting, "lights on")
+    if first.end is :status(201) { expect retry.body == first.body }
+
+    expect use_states(sam, fitting) == ["run"]
+    expect sam.get("{fitting}/uses").text_at("uses.0.id") == retry.text_at("id")
+  })
+}
+
 // The next tests find each route by themselves, starting from what this sets up.
 fn set_up_customer(name: Str) -> Customer {
   (speaker, spare) = (sign_up(name), log_in(name))
@@ -421,6 +565,7 @@ fn set_up_customer(name: Str) -> Customer {
   _ = put_action(installer, fitting, "help", 9, ["help {name}", "emergency", "nurse"])
   _ = sit(speaker, fitting, 20, said => "{said} now")
   _ = approve(speaker, fitting, speaker.get("{fitting}/draft"))
+  _ = says(speaker, fitting, "help {name}")
 
   // This leaves a prompt waiting, so that there's one to answer.
   _ = installer.post("{fitting}/actions/bed/retest", "")
@@ -452,6 +597,7 @@ fn finish_fitting(speaker: TestClient, fitting: Str) -> Reply {
   _ = sit(speaker, fitting, 20, said => said.replace("bed", "bet"))
   expect approve(speaker, fitting, speaker.get("{fitting}/draft")).status() == 200
   _ = speaker.post("{fitting}/actions/bed/retest", "")
+  _ = says(speaker, fitting, "bed up")
   start_sitting(speaker, fitting, 2)
 }
 

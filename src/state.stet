@@ -4,6 +4,7 @@ import server/saved_state { Tx }
 import server/store
 import ./approval { Approval }
 import ./commands { CommandList }
+import ./daily_use { UseLog }
 import ./mishearings { Hearing }
 import ./sitting { Sitting }
 import ./vocabulary { Vocabulary }
@@ -38,6 +39,7 @@ pub type State {
   pub vocabularies: store.Table<Text, Private<Vocabulary>> = store.Table(),
   pub sittings: store.Table<Text, Private<Sitting>> = store.Table(),  // Only the latest is kept.
   pub approvals: store.Table<Text, Private<Approval>> = store.Table(),
+  pub use_logs: store.Table<Text, Private<UseLog>> = store.Table(),
 }
 
 pub State is store.Tables
@@ -57,11 +59,12 @@ pub spec fn State.approval_of(self, id: Str) -> Approval? {
 
 pub fn State.remove_fitting(edit self, id: Str) {
   // A new table won't compile until it's listed here.
-  State { fittings: _, vocabularies: _, sittings: _, approvals: _ } = self
+  State { fittings: _, vocabularies: _, sittings: _, approvals: _, use_logs: _ } = self
   @fittings.remove(id)
   @vocabularies.remove(id)
   @sittings.remove(id)
   @approvals.remove(id)
+  @use_logs.remove(id)
 }
 
 // Deletes a removed member's fittings, and takes them off those that they were installing. The
@@ -111,7 +114,7 @@ pub State is saved_state.Stored {
   // This runs after every change, whichever route made it. If a rule is broken, nothing is saved.
   fn rules(before: State, after: State, edit tx: Tx) {
     // A new table won't compile until it's listed here.
-    State { fittings, vocabularies, sittings, approvals } = after
+    State { fittings, vocabularies, sittings, approvals, use_logs } = after
 
     keeps_speaker = fittings.all_changes(before.fittings, (_, was, now) => match (was, now) {
       (some(earlier), some(later)) => earlier.speaker == later.speaker
@@ -155,14 +158,21 @@ pub State is saved_state.Stored {
       tx.keeps_rule("only the speaker changes the approved list", speaker_approves)
     proved require kept_speaker_approves
 
+    speaker_uses =
+      use_logs.all_changes(before.use_logs, (id, _, _) => before.has_speaker(id, tx.user_id))
+    kept_speaker_uses = tx.keeps_rule("only the speaker changes the uses", speaker_uses)
+    proved require kept_speaker_uses
+
     leaves_nothing = fittings.all_changes(before.fittings, (id, _, now) => {
-      now is not none or not (vocabularies.has(id) or sittings.has(id) or approvals.has(id))
+      now is not none
+        or not (vocabularies.has(id) or sittings.has(id) or approvals.has(id) or use_logs.has(id))
     })
 
     rows_stay = leaves_nothing
       and vocabularies.all_changes(before.vocabularies, (id, _, now) => after.is_in_place(id, now))
       and sittings.all_changes(before.sittings, (id, _, now) => after.is_in_place(id, now))
       and approvals.all_changes(before.approvals, (id, _, now) => after.is_in_place(id, now))
+      and use_logs.all_changes(before.use_logs, (id, _, now) => after.is_in_place(id, now))
 
     kept_rows_stay = tx.keeps_rule("a fitting's rows last just as long as it does", rows_stay)
     proved require kept_rows_stay

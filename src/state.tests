@@ -75,6 +75,13 @@ test "only the speaker changes the approved list" {
   expect not is_allowed(each("ida", "bo", ""), add_approval)
 }
 
+fn add_use_log(edit state: State) { state.use_logs.put("home", Private("home", UseLog())) }
+
+test "only the speaker changes the uses" {
+  expect is_allowed("sam", add_use_log)
+  expect not is_allowed(each("ida", "bo", ""), add_use_log)
+}
+
 fn State.home(self) -> Vocabulary {
   contents("home", @vocabularies.get("home")) else Vocabulary()
 }
@@ -118,15 +125,17 @@ fn mid_sitting(heard: [Str]) -> State {
 test "a fitting's rows last just as long as it does" {
   var before = mid_sitting([])
   add_approval(edit before)
+  add_use_log(edit before)
   expect broken_rule(before, "sam", state => state.remove_fitting("home")) == ""
 
-  slip = each(0..6)
+  slip = each(0..7)
   broken = broken_rule(before, "sam", state => match slip {
     0 => state.vocabularies.remove("home")
     1 => state.sittings.remove("home")
     2 => state.approvals.remove("home")
     3 => state.fittings.remove("home")
     4 => state.vocabularies.put("home", Private("other", state.home()))
+    5 => state.use_logs.remove("home")
     else => state.sittings.put("home", Private("other", state.sitting()))
   })
 
@@ -231,9 +240,11 @@ test "a removed member's fittings are deleted, and nobody else's are" {
   add_vocabulary(edit state)
   add_sitting(edit state)
   add_approval(edit state)
+  add_use_log(edit state)
   state.remove_member(edit tx, "sam")
   expect state.fittings.all().keys() == ["other"]
   expect state.vocabularies.size() == 0
     and state.sittings.size() == 0
     and state.approvals.size() == 0
+    and state.use_logs.size() == 0
 }

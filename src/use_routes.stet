@@ -1,0 +1,76 @@
+// The routes that run the home from the approved list. They're the speaker's alone.
+import error
+import json { Json }
+import server/http { Created, Reply, Request, Response, SignedIn }
+import server/private_rows { Private }
+import server/verbs { Verbs }
+import ./access { Participant }
+import ./commands { CommandList }
+import ./daily_use { Reason, Situation, Use, UseLog, UseState }
+import ./state { database, State }
+import ./words { Words }
+
+pub fn add_routes(edit router: http.Router<Text>) {
+  router.write("POST /fittings/:id/uses", hear)
+  router.read("GET /fittings/:id/uses", list)
+}
+
+// The uses are read first, so that an installer gets 403 whether or not there's a list.
+fn uses_and_list(state: State, who: Participant) -> (UseLog, CommandList) {
+  log = who.use_log(state)
+  approved = who.approval(state)
+    else fail error.conflict("there's no approved list yet", code: "not_approved")
+
+  (log, approved.list)
+}
+
+data UseReply {
+  id: Text,
+  heard: Text,
+  action: Text?,
+  state: UseState,
+  reasons: List<Reason>,
+  corrected: Bool,
+}
+
+UseReply is Json { writes_null = true }
+
+fn reply_for(id: Str, use: Use) -> UseReply {
+  UseReply {
+    id,
+    heard: use.heard.text,
+    action: use.action,
+    state: use.state,
+    reasons: use.reasons,
+    corrected: false,
+  }
+}
+
+data NewUse is Json { heard: Text }
+
+fn hear(caller: SignedIn<Text>, request: Request, id: Str, new: NewUse) -> Response {
+  heard = Words.from_transcript(new.heard)
+  database.write(request, caller, (state, tx) => {
+    speaker = access.speaker(state, tx, id)
+    var (log, approved) = uses_and_list(state, speaker)
+    situation = Situation {
+      approved,
+      home: speaker.vocabulary(state),
+      is_sitting_open: speaker.sitting(state) is some(latest) and latest.ending is none,
+    }
+
+    use_id = tx.new_id()
+    use = log.hear(use_id, heard, situation)
+    state.use_logs.put(id, Private(id, log))
+    Created(reply_for(use_id, use)).respond()
+  })
+}
+
+data UsesReply is Json { uses: List<UseReply> }
+
+fn list(caller: SignedIn<Text>, request: Request, id: Str) -> UsesReply {
+  database.read(request, state => {
+    (log, _) = uses_and_list(state, access.viewer(state, caller, id))
+    UsesReply { uses: log.by_id.map((use_id, use) => reply_for(use_id, use)).reversed() }
+  })
+}
