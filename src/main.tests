@@ -457,7 +457,11 @@ fn set_up_approved_home() -> (TestClient, TestClient, Text) {
 
 // Calls each of the routes for daily use.
 fn try_daily_routes(client: TestClient, fitting: Str) -> List<Reply> {
-  [says(client, fitting, "lights on"), client.get("{fitting}/uses")]
+  [
+    says(client, fitting, "lights on"),
+    client.get("{fitting}/uses"),
+    client.post("{fitting}/uses/unknown/confirmation", `{"yes":true}`),
+  ]
 }
 
 test "daily use is the speaker's alone, and needs an approved list" with scenarios {
@@ -554,6 +558,74 @@ test "whatever fails, a retry is the same use" with scenarios {
   })
 }
 
+fn confirm(client: TestClient, fitting: Str, use: Reply, yes: Bool) -> Reply {
+  body = json.object().put("yes", yes).finish()
+  client.post("{fitting}/uses/{use.text_at("id")}/confirmation", body)
+}
+
+fn is_refused(reply: Reply, code: Str) -> Bool {
+  reply.status() == 409 and reply.text_at("error") == code
+}
+
+test "a question takes one answer, and only a question does" with scenarios {
+  with_server(() => {
+    (sam, _, fitting) = set_up_approved_home()
+    (ran, bed) = (says(sam, fitting, "lights on"), says(sam, fitting, "bed up"))
+    ignored = says(sam, fitting, "hello")
+    expect sam.post("{fitting}/uses/{bed.text_at("id")}/confirmation", `{}`).status() == 400
+
+    (yes, state) = each((true, "run"), (false, "declined"))
+    expect verdict(confirm(sam, fitting, bed, yes)) == "{state} costly"
+    for use in [ran, bed, ignored] {
+      expect is_refused(confirm(sam, fitting, use, true), "not_asking")
+    }
+
+    wait(61s)
+    expect use_states(sam, fitting) == ["ignored", state, "run"]
+  })
+}
+
+test "a question lapses after 60 seconds, or once any command is triggered" with scenarios {
+  with_server(() => {
+    (sam, _, fitting) = set_up_approved_home()
+    bed = says(sam, fitting, "bed up")
+    wait(59s)
+    expect use_states(sam, fitting) == ["asking"]
+
+    later = each("", "lights off", "bed up")
+    if later == "" { wait(1s) } else { _ = says(sam, fitting, later) }
+    expect is_refused(confirm(sam, fitting, bed, true), "not_asking")
+    expect use_states(sam, fitting).last() == "lapsed"
+  })
+}
+
+test "a question that has been forgotten can't be answered" with scenarios {
+  with_server(() => {
+    (sam, _, fitting) = set_up_approved_home()
+    bed = says(sam, fitting, "bed up")
+    if each(true, false) {
+      approve_draft(sam, fitting)
+    } else {
+      for _ in 0..100 { _ = says(sam, fitting, "hello") }
+    }
+
+    expect confirm(sam, fitting, bed, true).status() == 404
+  })
+}
+
+test "of two yeses at once, only one runs the action" with scenarios {
+  set_time_limit(120s)
+  with_server(() => {
+    (sam, _, fitting) = set_up_approved_home()
+    bed = says(sam, fitting, "bed up")
+    statuses = simulate(only: [], () => {
+      tasks.map_index(2, _ => confirm(sam, fitting, bed, true).status())
+    })
+
+    expect statuses.sorted() == [200, 409]
+  })
+}
+
 // The next tests find each route by themselves, starting from what this sets up.
 fn set_up_customer(name: Str) -> Customer {
   (speaker, spare) = (sign_up(name), log_in(name))
@@ -565,6 +637,7 @@ fn set_up_customer(name: Str) -> Customer {
   _ = put_action(installer, fitting, "help", 9, ["help {name}", "emergency", "nurse"])
   _ = sit(speaker, fitting, 20, said => "{said} now")
   _ = approve(speaker, fitting, speaker.get("{fitting}/draft"))
+  _ = confirm(speaker, fitting, says(speaker, fitting, "help {name}"), true)
   _ = says(speaker, fitting, "help {name}")
 
   // This leaves a prompt waiting, so that there's one to answer.

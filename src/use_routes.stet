@@ -13,6 +13,7 @@ import ./words { Words }
 pub fn add_routes(edit router: http.Router<Text>) {
   router.write("POST /fittings/:id/uses", hear)
   router.read("GET /fittings/:id/uses", list)
+  router.write("POST /fittings/:id/uses/:use/confirmation", confirm)
 }
 
 // The uses are read first, so that an installer gets 403 whether or not there's a list.
@@ -35,12 +36,12 @@ data UseReply {
 
 UseReply is Json { writes_null = true }
 
-fn reply_for(id: Str, use: Use) -> UseReply {
+fn reply_for(id: Str, use: Use, now: Moment) -> UseReply {
   UseReply {
     id,
     heard: use.heard.text,
     action: use.action,
-    state: use.state,
+    state: use.state_at(now),
     reasons: use.reasons,
     corrected: false,
   }
@@ -57,20 +58,39 @@ fn hear(caller: SignedIn<Text>, request: Request, id: Str, new: NewUse) -> Respo
       approved,
       home: speaker.vocabulary(state),
       is_sitting_open: speaker.sitting(state) is some(latest) and latest.ending is none,
+      now: tx.now,
     }
 
     use_id = tx.new_id()
     use = log.hear(use_id, heard, situation)
     state.use_logs.put(id, Private(id, log))
-    Created(reply_for(use_id, use)).respond()
+    Created(reply_for(use_id, use, tx.now)).respond()
   })
 }
 
 data UsesReply is Json { uses: List<UseReply> }
 
 fn list(caller: SignedIn<Text>, request: Request, id: Str) -> UsesReply {
+  now = Clock.now()
   database.read(request, state => {
     (log, _) = uses_and_list(state, access.viewer(state, caller, id))
-    UsesReply { uses: log.by_id.map((use_id, use) => reply_for(use_id, use)).reversed() }
+    UsesReply { uses: log.by_id.map((use_id, use) => reply_for(use_id, use, now)).reversed() }
+  })
+}
+
+data Confirmation is Json { yes: Bool }
+
+fn confirm(
+  caller: SignedIn<Text>,
+  request: Request,
+  id: Str,
+  use: Str,
+  given: Confirmation,
+) -> Response {
+  database.write(request, caller, (state, tx) => {
+    var (log, _) = uses_and_list(state, access.speaker(state, tx, id))
+    confirmed = log.confirm(use, given.yes, tx.now)
+    state.use_logs.put(id, Private(id, log))
+    http.json_of(200, reply_for(use, confirmed, tx.now))
   })
 }
