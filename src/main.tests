@@ -461,6 +461,7 @@ fn try_daily_routes(client: TestClient, fitting: Str) -> List<Reply> {
     says(client, fitting, "lights on"),
     client.get("{fitting}/uses"),
     client.post("{fitting}/uses/unknown/confirmation", `{"yes":true}`),
+    client.post("{fitting}/uses/unknown/correction", `{"meant":"nurse"}`),
   ]
 }
 
@@ -626,6 +627,74 @@ test "of two yeses at once, only one runs the action" with scenarios {
   })
 }
 
+fn correct(client: TestClient, fitting: Str, use: Reply, meant: Str) -> Reply {
+  body = json.object().put("meant", meant).finish()
+  client.post("{fitting}/uses/{use.text_at("id")}/correction", body)
+}
+
+// An action's status and the hearings that it has due, as in "testing 3".
+fn progress(client: TestClient, fitting: Str, name: Str) -> Text {
+  action = client.get("{fitting}/actions/{name}")
+  "{action.text_at("status")} {action.int_at("repeats_due")}"
+}
+
+test "a correction declines a question, and leaves any other use's state as it was" with scenarios {
+  with_server(() => {
+    (sam, _, fitting) = set_up_approved_home()
+    (heard, delay, state) = each(
+      ("bed up", 0s, "declined"),
+      ("bed up", 60s, "lapsed"),
+      ("lights on", 0s, "run"),
+      ("hello", 0s, "ignored"),
+    )
+
+    use = says(sam, fitting, heard)
+    wait(delay)
+    corrected = correct(sam, fitting, use, "nurse")
+    expect corrected.text_at("state") == state and corrected.json_at("corrected") == "true"
+    expect sam.get("{fitting}/uses").json_at("uses.0") == corrected.body
+    expect is_refused(confirm(sam, fitting, use, true), "not_asking")
+    expect is_refused(correct(sam, fitting, use, "lights-off"), "already_corrected")
+  })
+}
+
+test "a correction is for the approved phrase, and spends no prompt" with scenarios {
+  with_server(() => {
+    (sam, ida, fitting) = set_up_approved_home()
+    _ = choose(ida, fitting, "lights-off", "darkness please")
+    _ = put_action(ida, fitting, "fan", 1, ["fan on"])
+    sitting = start_sitting(sam, fitting, 5)
+    use = says(sam, fitting, "nurse")
+    expect is_refused(correct(sam, fitting, use, "fan"), "not_approved")
+    expect is_refused(correct(sam, fitting, use, "nurse"), "not_a_mistake")
+    expect is_refused(correct(sam, fitting, says(sam, fitting, "?"), "nurse"), "not_a_mistake")
+
+    expect correct(sam, fitting, use, "lights-off").status() == 200
+    expect progress(sam, fitting, "lights-off") == "testing 1"
+    expect sam.get("{fitting}/actions/lights-off").json_at("replacements") == "[]"
+    expect sam.get("{fitting}/sitting").body == sitting.body
+    expect verdict(says(sam, fitting, "nurse")) == "asking confused mistaken sitting"
+  })
+}
+
+test "of two corrections at once only one counts, and a yes that races them isn't undone"
+    with scenarios {
+  set_time_limit(120s)
+  with_server(() => {
+    (sam, _, fitting) = set_up_approved_home()
+    bed = says(sam, fitting, "bed up")
+    statuses = simulate(only: [], () => tasks.map_index(3, turn => {
+      if turn == 2 { return confirm(sam, fitting, bed, true).status() }
+      correct(sam, fitting, bed, "lights-on").status()
+    }))
+
+    expect statuses[..2].sorted() == [200, 409]
+    expect use_states(sam, fitting) == [if statuses[2] == 200 { "run" } else { "declined" }]
+    expect sam.get("{fitting}/actions/lights-on").json_at("mishearings")
+      == `[{"heard":"bed up","times":1}]`
+  })
+}
+
 // The next tests find each route by themselves, starting from what this sets up.
 fn set_up_customer(name: Str) -> Customer {
   (speaker, spare) = (sign_up(name), log_in(name))
@@ -637,6 +706,7 @@ fn set_up_customer(name: Str) -> Customer {
   _ = put_action(installer, fitting, "help", 9, ["help {name}", "emergency", "nurse"])
   _ = sit(speaker, fitting, 20, said => "{said} now")
   _ = approve(speaker, fitting, speaker.get("{fitting}/draft"))
+  _ = correct(speaker, fitting, says(speaker, fitting, "{name} sit up"), "bed")
   _ = confirm(speaker, fitting, says(speaker, fitting, "help {name}"), true)
   _ = says(speaker, fitting, "help {name}")
 
@@ -665,13 +735,16 @@ test "no sequence of requests breaks a rule" (seed: request_search.Seed) with sc
   request_search.run(with_server, seed, set_up_customer)
 }
 
-// Takes a home from its first sitting to an approved list, and leaves a prompt waiting.
+// Takes a home from its first sitting to daily use, and leaves a question and a prompt waiting.
 fn finish_fitting(speaker: TestClient, fitting: Str) -> Reply {
   _ = sit(speaker, fitting, 20, said => said.replace("bed", "bet"))
   expect approve(speaker, fitting, speaker.get("{fitting}/draft")).status() == 200
   _ = speaker.post("{fitting}/actions/bed/retest", "")
+  _ = correct(speaker, fitting, says(speaker, fitting, "head up"), "bed")
+  prompted = start_sitting(speaker, fitting, 2)
+  expect confirm(speaker, fitting, says(speaker, fitting, "bed up"), true).status() == 200
   _ = says(speaker, fitting, "bed up")
-  start_sitting(speaker, fitting, 2)
+  prompted
 }
 
 test "a stranger can't tell that a fitting exists" with scenarios {

@@ -102,6 +102,11 @@ fn answer_in(id: Str, was: read Private<Sitting>?, now: read Private<Sitting>?) 
   (try contents(id, now)).answer_since(try contents(id, was))
 }
 
+// The mishearing that the speaker reported in a change to his uses, if any.
+fn correction_in(id: Str, was: read Private<UseLog>?, now: read Private<UseLog>?) -> Hearing? {
+  (try contents(id, now)).correction_since(try contents(id, was))
+}
+
 // A proof reads a call that never returns as none, so a rule can use this where it can't use
 // `draft`.
 fn draft_if_ready(home: Vocabulary) -> CommandList? {
@@ -208,12 +213,15 @@ pub State is saved_state.Stored {
       earlier = contents(id, was) else empty
       later = contents(id, now) else return true
       answer = answer_in(id, before.sittings.get(id), sittings.get(id))
-      later.mishearings.adds_only(earlier.mishearings, answer)
+      correction = correction_in(id, before.use_logs.get(id), use_logs.get(id))
+      later.mishearings.adds_only(earlier.mishearings, answer else correction)
         and vocabulary.is_earned(earlier, later, answer)
     })
 
-    kept_follows_answers =
-      tx.keeps_rule("only an answer adds a mishearing or moves a test along", follows_answers)
+    kept_follows_answers = tx.keeps_rule(
+      "only an answer moves a test along, and only that or a correction adds a mishearing",
+      follows_answers,
+    )
     proved require kept_follows_answers
 
     // **The approved list is the draft of that moment.** This is only proved. To check it as well

@@ -1,6 +1,7 @@
 // These tests break each rule in `State.rules` on purpose. The routes never do, so nothing else
 // would notice if a rule were weakened or removed.
 import error
+import ./daily_use { Situation }
 import ./words { Words }
 
 fn person(name: Str) -> Person { Person { id: name, name } }
@@ -194,7 +195,7 @@ fn State.hear(edit self, phrase: Str, heard: Str) {
   @save_home(home)
 }
 
-test "only an answer adds a mishearing or moves a test along" {
+test "only an answer moves a test along, and only that or a correction adds a mishearing" {
   before = mid_sitting(["bet up"])
   slip = each(0..7)
   broken = broken_rule(before, "sam", state => match slip {
@@ -224,7 +225,60 @@ test "only an answer adds a mishearing or moves a test along" {
     }
   })
 
-  expect broken == "only an answer adds a mishearing or moves a test along"
+  expect broken
+    == "only an answer moves a test along, and only that or a correction adds a mishearing"
+}
+
+fn State.log(self) -> UseLog { contents("home", @use_logs.get("home")) else UseLog() }
+
+fn State.save_log(edit self, take log: UseLog) { @use_logs.put("home", Private("home", log)) }
+
+fn State.list(self) -> CommandList {
+  (contents("home", @approvals.get("home")) else panic("there's no list")).list
+}
+
+fn State.situation(self) -> Situation {
+  Situation { approved: @list(), home: @home(), is_sitting_open: false, now: Moment.epoch() }
+}
+
+// Makes a use, as the route does. Its id is what was heard.
+fn State.use(edit self, heard: Str) {
+  var log = @log()
+  _ = log.hear(heard, Words(heard), @situation())
+  @save_log(log)
+}
+
+fn State.correct(edit self, id: Str, meant: Str) {
+  var log = @log(), home = @home()
+  _ = log.correct(edit home, @list(), id, meant, Moment.epoch())
+  @save_log(log)
+  @save_home(home)
+}
+
+// Sam has approved a list with only "fan on", and each of `heard` has been a use.
+fn in_daily_use(heard: [Str]) -> State {
+  var state = sample_state(), home = Vocabulary()
+  add_approval(edit state)
+  home.put_action("fan", 1, [Words("fan on")])
+  state.save_home(home)
+  for words in heard { state.use(words) }
+
+  state
+}
+
+test "a correction adds its own mishearing, once" {
+  before = in_daily_use(["van on", "hello"])
+  expect broken_rule(before, "sam", state => state.correct("van on", "fan")) == ""
+
+  broken = broken_rule(before, "sam", state => {
+    state.correct("van on", "fan")
+    var home = state.home()
+    home.correct(Words("fan on"), Words(each("van on", "hello")))
+    state.save_home(home)
+  })
+
+  expect broken
+    == "only an answer moves a test along, and only that or a correction adds a mishearing"
 }
 
 test "a speaker has at most 20 fittings" {

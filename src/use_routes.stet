@@ -14,6 +14,7 @@ pub fn add_routes(edit router: http.Router<Text>) {
   router.write("POST /fittings/:id/uses", hear)
   router.read("GET /fittings/:id/uses", list)
   router.write("POST /fittings/:id/uses/:use/confirmation", confirm)
+  router.write("POST /fittings/:id/uses/:use/correction", correct)
 }
 
 // The uses are read first, so that an installer gets 403 whether or not there's a list.
@@ -43,7 +44,7 @@ fn reply_for(id: Str, use: Use, now: Moment) -> UseReply {
     action: use.action,
     state: use.state_at(now),
     reasons: use.reasons,
-    corrected: false,
+    corrected: use.correction is not none,
   }
 }
 
@@ -92,5 +93,19 @@ fn confirm(
     confirmed = log.confirm(use, given.yes, tx.now)
     state.use_logs.put(id, Private(id, log))
     http.json_of(200, reply_for(use, confirmed, tx.now))
+  })
+}
+
+data Meant is Json { meant: Text }
+
+fn correct(caller: SignedIn<Text>, request: Request, id: Str, use: Str, given: Meant) -> Response {
+  database.write(request, caller, (state, tx) => {
+    speaker = access.speaker(state, tx, id)
+    var (log, approved) = uses_and_list(state, speaker)
+    var home = speaker.vocabulary(state)
+    corrected = log.correct(edit home, approved, use, given.meant, tx.now)
+    state.use_logs.put(id, Private(id, log))
+    state.vocabularies.put(id, Private(id, home))
+    http.json_of(200, reply_for(use, corrected, tx.now))
   })
 }

@@ -7,7 +7,8 @@ import ./words { Words }
 pub const max_actions = 100
 
 // A fitting with this many different mishearings takes no new phrase. That bounds the record
-// without refusing an answer, since each phrase in use is given up on after a few more.
+// without refusing an answer or a correction, since each phrase in use or in the approved list
+// takes only a few more.
 const max_mishearings = 2_000
 
 // A test is failed by this many misses, each of which is a silence or a new mishearing.
@@ -311,7 +312,7 @@ pub fn Vocabulary.hear(edit self, phrase: Words, heard: Words) -> Outcome {
   }
 
   if heard != phrase { @mishearings.record(phrase, heard) }
-  if not @actions.any((_, action) => action.phrase == phrase) { return outcome }
+  if not @is_in_use(phrase) { return outcome }
 
   for _, edit action in @actions {
     if action.phrase == phrase {
@@ -323,6 +324,30 @@ pub fn Vocabulary.hear(edit self, phrase: Words, heard: Words) -> Outcome {
   }
 
   outcome
+}
+
+fn Vocabulary.is_in_use(self, phrase: Words) -> Bool {
+  @actions.any((_, action) => action.phrase == phrase)
+}
+
+// Records that `phrase` was misheard at home. That isn't a try in any test, so it's neither a
+// recognition nor a miss.
+pub fn Vocabulary.correct(edit self, phrase: Words, heard: Words) {
+  require heard != phrase, not heard.is_silence()
+
+  is_new = @mishearings.times(phrase, heard) == 0
+  if is_new and @mishearings.is_hopeless(phrase) { return }
+  @mishearings.record(phrase, heard)
+  if not is_new or not @is_in_use(phrase) { return }
+
+  // Now that the words are on its record, the phrase itself is one that they could be taken for.
+  for _, edit action in @actions {
+    if @mishearings.is_mistakable(heard, action.phrase) { action.test = action.test.reopened() }
+  }
+}
+
+fn Test.reopened(self) -> Test {
+  Test { ..self, repeats_due: max(@repeats_due, full_test.repeats_due) }
 }
 
 fn Test.after(self, outcome: Outcome) -> Test {

@@ -180,6 +180,42 @@ test "a full record takes no new phrase, and still counts every answer" {
   home.remove_action("blinds")
 }
 
+test "a new correction reopens its phrase and those at risk, and a repeat moves no test" {
+  var home = tested_home()
+  for _, edit action in home.actions { action.test.misses = 2 }
+
+  (blinds, heard) = (Words("blinds up"), Words("all four help"))
+  home.correct(blinds, heard)
+  expect (home.due("bed"), home.due("blinds"), home.due("help")) == (0, 3, 3)
+  expect home.actions.all((_, action) => action.test.misses == 2)
+
+  expect home.hear(blinds, heard) == :familiar
+  before = copy home.actions
+  home.correct(blinds, heard)
+  expect home.actions == before and home.mishearings.times(blinds, heard) == 3
+}
+
+test "a correction for a replaced phrase is recorded, and moves no test" {
+  var home = tested_home()
+  home.choose_phrase("blinds", Words("open the shades"))
+  before = copy home.actions
+  home.correct(Words("blinds up"), Words("call for help"))
+  expect home.actions == before
+  expect home.choose_phrase("blinds", Words("blinds up")) fails error.Error { status: 409, .. }
+}
+
+test "a phrase with ten mishearings takes no new one from a correction, but counts a repeat" {
+  var home = tested_home()
+  bed = Words("bed up")
+  for number in 0..10 { home.correct(bed, Words("{number}")) }
+
+  before = copy home
+  home.correct(bed, Words("call for help"))
+  expect home == before and home.status("bed") == :unreliable
+  home.correct(bed, Words("9"))
+  expect home.mishearings.times(bed, Words("9")) == 2
+}
+
 fn Vocabulary.proposed(self, name: Str) -> List<Text> {
   @replacements(name).map(replacement => replacement.phrase.text)
 }
