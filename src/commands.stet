@@ -31,7 +31,10 @@ table needs_confirmation(cost: Cost, resembles_another: Bool) -> Bool {
 }
 
 spec fn should_trigger(mishearings: Mishearings, heard: Words, phrase: Words) -> Bool {
-  heard == phrase or (heard.text != "" and mishearings.times(phrase, heard) > 1)
+  heard == phrase
+    or (heard.text != ""
+      and mishearings.times(phrase, heard) > 1
+      and not mishearings.is_noise(heard))
 }
 
 spec fn has_rival(home: Vocabulary, command: Command) -> Bool {
@@ -66,7 +69,8 @@ pub fn draft(home: Vocabulary) -> CommandList {
     }
   }
 
-  // **No stray trigger.** A mishearing is a trigger exactly if it came more than once.
+  // **No stray trigger.** A mishearing is a trigger exactly if it came more than once, and he has
+  // never called it noise.
   claim if succeeds {
     every command in result.commands, heard: Words {
       command.triggers.has(heard) == should_trigger(home.mishearings, heard, command.phrase)
@@ -128,8 +132,10 @@ fn triggers(mishearings: Mishearings, phrase: Words) -> List<Words> {
     result.has(heard) == should_trigger(mishearings, heard, phrase)
   }
 
-  mishearings.transcripts(phrase)
-    .filter(transcript => transcript == phrase or mishearings.times(phrase, transcript) >= 2)
+  mishearings.transcripts(phrase).filter(
+    transcript => transcript == phrase
+      or (mishearings.times(phrase, transcript) >= 2 and not mishearings.is_noise(transcript))
+  )
 }
 
 pub data Confusion { actions: List<Text>, transcript: Words }
@@ -155,7 +161,7 @@ spec fn CommandList.warns(self, found: [Confusion], j: Int, i: Int, record: Mish
   }
 }
 
-// The pairs of commands that sittings have confused since this list was drafted.
+// The pairs of commands that have been confused since this list was drafted.
 pub fn CommandList.confusions(self, mishearings: Mishearings) -> List<Confusion> {
   // **No hidden confusion.** Any two commands that share a recorded transcript are reported.
   claim every i in 0..@commands.size, j in 0..i { @warns(result, j, i, mishearings) }

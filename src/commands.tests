@@ -35,6 +35,21 @@ test "a mishearing that recurs is a trigger, but not a stray one, or silence" {
   expect draft(home).commands[0].triggers == [Words("lights on"), Words("light son")]
 }
 
+test "noise is never a trigger again, however often it comes, unless it's a phrase itself" {
+  var home = passed_home([("call nurse", 1)])
+  (phrase, noise) = (Words("call nurse"), Words("nurse"))
+  for _ in 0..2 { home.correct(phrase, noise) }
+
+  home.call_noise(phrase, noise)
+  home.correct(phrase, noise)
+  home.say("call nurse", ["nurse", "call nurse", "call nurse", "call nurse"])
+  expect draft(home).commands[0].triggers == [phrase]
+
+  home.put_action("a0", 1, [noise])
+  home.say("nurse", ["nurse"])
+  expect draft(home).commands[0].triggers == [noise]
+}
+
 test "a costly action always asks first, and a middling one does if another resembles it" {
   cost = each(1..=10)
   apart = draft(passed_home([("bed up", cost), ("open the shades", 1)]))

@@ -13,8 +13,8 @@ const time_to_confirm = 60s
 pub type UseState = ignored | run | asking | declined | lapsed
 pub type Reason = costly | confused | mistaken | sitting
 
-// The approved phrase that he really said.
-pub type Correction = meant(Words)
+// The approved phrase that he really said, or that he gave no command.
+pub type Correction = meant(Words) | noise
 
 // One thing that was heard. `action` is the one that it triggered, and `reasons` say why he was
 // asked first. Nothing is saved when a question runs out of time, so read its state with
@@ -33,7 +33,7 @@ pub fn Use.state_at(self, now: Moment) -> UseState {
 }
 
 // The latest uses of one approved list, oldest first. `mistaken` has each trigger whose use he has
-// corrected, however long ago that use was.
+// corrected or called noise, however long ago that use was.
 pub type UseLog { pub readonly by_id: Map<Text, Use> = Map(), mistaken: Set<Words> = Set() }
 pub UseLog is Equal
 pub UseLog is store.Row
@@ -62,8 +62,12 @@ pub fn UseLog.hear(edit self, id: Str, heard: Words, situation: Situation) -> Us
   use
 }
 
+fn triggered(approved: CommandList, heard: Words) -> read Command? {
+  approved.commands.first_where(command => command.triggers.has(heard))
+}
+
 fn UseLog.judge(self, heard: Words, situation: Situation) -> Use {
-  command = situation.approved.commands.first_where(each => each.triggers.has(heard))
+  command = triggered(situation.approved, heard)
     else return Use { heard, heard_at: situation.now, action: none, state: :ignored, reasons: [] }
 
   reasons = Reason.all.filter(reason => @applies(reason, command, heard, situation))
@@ -116,6 +120,20 @@ pub fn UseLog.correct(
   if use.heard.is_silence() or use.action == command.action { fail not_a_mistake() }
   home.correct(command.phrase, use.heard)
   @save_correction(id, :meant(command.phrase), now)
+}
+
+// He gave no command, and the words came from the television, say.
+pub fn UseLog.call_noise(
+  edit self,
+  edit home: Vocabulary,
+  approved: CommandList,
+  id: Str,
+  now: Moment,
+) -> Use {
+  use = @uncorrected(id)
+  command = triggered(approved, use.heard) else fail not_a_mistake()
+  home.call_noise(command.phrase, use.heard)
+  @save_correction(id, :noise, now)
 }
 
 fn UseLog.uncorrected(self, id: Str) -> Use {

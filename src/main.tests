@@ -462,6 +462,7 @@ fn try_daily_routes(client: TestClient, fitting: Str) -> List<Reply> {
     client.get("{fitting}/uses"),
     client.post("{fitting}/uses/unknown/confirmation", `{"yes":true}`),
     client.post("{fitting}/uses/unknown/correction", `{"meant":"nurse"}`),
+    client.post("{fitting}/uses/unknown/noise", ""),
   ]
 }
 
@@ -695,6 +696,43 @@ test "of two corrections at once only one counts, and a yes that races them isn'
   })
 }
 
+fn call_noise(client: TestClient, fitting: Str, use: Reply) -> Reply {
+  client.post("{fitting}/uses/{use.text_at("id")}/noise", "")
+}
+
+test "calling a command's own phrase noise only makes it ask, until he next approves"
+    with scenarios {
+  with_server(() => {
+    (sam, _, fitting) = set_up_approved_home()
+    actions = sam.get("{fitting}/actions")
+    expect verdict(call_noise(sam, fitting, says(sam, fitting, "call nurse"))) == "run"
+    expect verdict(says(sam, fitting, "nurse")) == "run"
+    again = says(sam, fitting, "call nurse")
+    expect verdict(again) == "asking mistaken"
+    expect verdict(call_noise(sam, fitting, again)) == "declined mistaken"
+    expect sam.get("{fitting}/actions").body == actions.body
+
+    approve_draft(sam, fitting)
+    expect verdict(says(sam, fitting, "call nurse")) == "run"
+  })
+}
+
+test "a use is corrected or called noise once, and an ignored one isn't noise" with scenarios {
+  with_server(() => {
+    (sam, _, fitting) = set_up_approved_home()
+    ignored = says(sam, fitting, each("", "hello"))
+    expect is_refused(call_noise(sam, fitting, ignored), "not_a_mistake")
+
+    (noise, misheard) = (says(sam, fitting, "nurse"), says(sam, fitting, "lights on"))
+    expect call_noise(sam, fitting, noise).json_at("corrected") == "true"
+    expect correct(sam, fitting, misheard, "lights-off").status() == 200
+    for use in [noise, misheard] {
+      expect is_refused(call_noise(sam, fitting, use), "already_corrected")
+      expect is_refused(correct(sam, fitting, use, "bed-up"), "already_corrected")
+    }
+  })
+}
+
 // The next tests find each route by themselves, starting from what this sets up.
 fn set_up_customer(name: Str) -> Customer {
   (speaker, spare) = (sign_up(name), log_in(name))
@@ -707,6 +745,7 @@ fn set_up_customer(name: Str) -> Customer {
   _ = sit(speaker, fitting, 20, said => "{said} now")
   _ = approve(speaker, fitting, speaker.get("{fitting}/draft"))
   _ = correct(speaker, fitting, says(speaker, fitting, "{name} sit up"), "bed")
+  _ = call_noise(speaker, fitting, says(speaker, fitting, "help {name} now"))
   _ = confirm(speaker, fitting, says(speaker, fitting, "help {name}"), true)
   _ = says(speaker, fitting, "help {name}")
 

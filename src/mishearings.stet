@@ -9,8 +9,9 @@ pub const max_per_phrase = 10
 pub data Hearing { phrase: Words, heard: Words }
 
 // How often each phrase was heard as something else, or as silence. Records are kept by phrase and
-// never removed, so dropping a phrase and choosing it again doesn't hide its past.
-pub type Mishearings { by_phrase: Map<Words, Map<Words, Size>> = Map() }
+// never removed, so dropping a phrase and choosing it again doesn't hide its past. `noise` has the
+// mishearings that have also come when he gave no command, and they're never removed either.
+pub type Mishearings { by_phrase: Map<Words, Map<Words, Size>> = Map(), noise: Set<Words> = Set() }
 pub Mishearings is Equal
 pub Mishearings is store.Row
 
@@ -45,6 +46,10 @@ pub fn Mishearings.record(edit self, phrase: Words, heard: Words) {
   counts.get_or_insert(heard, 0) += 1
 }
 
+pub fn Mishearings.record_noise(edit self, heard: Words) { @noise.add(heard) }
+
+pub fn Mishearings.is_noise(self, heard: Words) -> Bool { @noise.has(heard) }
+
 // The different things that `phrase` was heard as, oldest first.
 pub fn Mishearings.of(self, phrase: Words) -> List<Words> {
   claim every heard: Words { result.has(heard) == @was_heard_as(phrase, heard) }
@@ -60,7 +65,7 @@ pub fn Mishearings.times(self, phrase: Words, heard: Words) -> Size {
 pub fn Mishearings.keeps_all(self, earlier: Mishearings) -> Bool {
   claim result == @extends(earlier)
 
-  every phrase, counts in earlier.by_phrase {
+  @noise.has_all(earlier.noise) and every phrase, counts in earlier.by_phrase {
     every heard, times in counts {
       @by_phrase.get(phrase)?.get(heard) is some(now) and now >= times
     }
@@ -68,7 +73,7 @@ pub fn Mishearings.keeps_all(self, earlier: Mishearings) -> Bool {
 }
 
 pub spec fn Mishearings.extends(self, earlier: Mishearings) -> Bool {
-  every phrase: Words, heard: Words {
+  @noise.has_all(earlier.noise) and every phrase: Words, heard: Words {
     if earlier.was_heard_as(phrase, heard) {
       @was_heard_as(phrase, heard) and @times(phrase, heard) >= earlier.times(phrase, heard)
     }

@@ -153,6 +153,16 @@ test "no mishearing is forgotten" {
     == "no mishearing is forgotten"
 }
 
+test "no noise is forgotten" {
+  var before = mid_sitting(["bet up", "bet up"])
+  trusting = before.home()
+  var home = copy trusting
+  home.call_noise(Words("bed up"), Words("bet up"))
+  before.save_home(home)
+  expect broken_rule(before, "sam", state => state.save_home(trusting))
+    == "no mishearing is forgotten"
+}
+
 test "an open sitting keeps its limit and its count" {
   rule = "an open sitting keeps its limit and its count"
   var before = mid_sitting(["bet up"])

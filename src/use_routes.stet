@@ -15,6 +15,7 @@ pub fn add_routes(edit router: http.Router<Text>) {
   router.read("GET /fittings/:id/uses", list)
   router.write("POST /fittings/:id/uses/:use/confirmation", confirm)
   router.write("POST /fittings/:id/uses/:use/correction", correct)
+  router.write("POST /fittings/:id/uses/:use/noise", call_noise)
 }
 
 // The uses are read first, so that an installer gets 403 whether or not there's a list.
@@ -104,6 +105,18 @@ fn correct(caller: SignedIn<Text>, request: Request, id: Str, use: Str, given: M
     var (log, approved) = uses_and_list(state, speaker)
     var home = speaker.vocabulary(state)
     corrected = log.correct(edit home, approved, use, given.meant, tx.now)
+    state.use_logs.put(id, Private(id, log))
+    state.vocabularies.put(id, Private(id, home))
+    http.json_of(200, reply_for(use, corrected, tx.now))
+  })
+}
+
+fn call_noise(caller: SignedIn<Text>, request: Request, id: Str, use: Str) -> Response {
+  database.write(request, caller, (state, tx) => {
+    speaker = access.speaker(state, tx, id)
+    var (log, approved) = uses_and_list(state, speaker)
+    var home = speaker.vocabulary(state)
+    corrected = log.call_noise(edit home, approved, use, tx.now)
     state.use_logs.put(id, Private(id, log))
     state.vocabularies.put(id, Private(id, home))
     http.json_of(200, reply_for(use, corrected, tx.now))

@@ -11,7 +11,7 @@ pub const max_actions = 100
 // takes only a few more.
 const max_mishearings = 2_000
 
-// A test is failed by this many misses, each of which is a silence or a new mishearing.
+// A test is failed by this many misses, each of which is a silence, noise or a new mishearing.
 const max_misses = 3
 
 // The name that the home's controller knows an action by, such as "bed-up".
@@ -252,12 +252,15 @@ pub fn Vocabulary.retest(edit self, name: Str) {
 }
 
 // A familiar mishearing counts as being recognized. The recognizer is consistent about it, so the
-// command list can accept it.
-pub type Outcome = exact | familiar | misheard | silence
+// command list can accept it, unless he has called it noise.
+pub type Outcome = exact | familiar | misheard | silence | noise
 
 // What the rules count as a recognition. `hear` works that out for itself, so that they check it.
 fn Vocabulary.recognizes(self, phrase: Words, heard: Words) -> Bool {
-  heard == phrase or (heard.text != "" and @mishearings.times(phrase, heard) > 0)
+  heard == phrase
+    or (heard.text != ""
+      and @mishearings.times(phrase, heard) > 0
+      and not @mishearings.is_noise(heard))
 }
 
 // Whether this has what `answer` adds to `before`, and nothing that it didn't earn.
@@ -290,7 +293,9 @@ pub fn Vocabulary.hear(edit self, phrase: Words, heard: Words) -> Outcome {
 
   // Another phrase is retested exactly if a new mishearing of one in use could be taken for it.
   claim every name, was in old @actions {
-    is_at_risk = result is :misheard
+    is_at_risk = heard != phrase
+      and heard.text != ""
+      and (old @mishearings).times(phrase, heard) == 0
       and (old @actions).any((_, action) => action.phrase == phrase)
       and @mishearings.is_mistakable(heard, was.phrase)
     if was.phrase != phrase {
@@ -299,13 +304,19 @@ pub fn Vocabulary.hear(edit self, phrase: Words, heard: Words) -> Outcome {
     }
   }
 
-  claim (result is :misheard) == (heard.text != "" and not (old self).recognizes(phrase, heard))
+  claim (result is :misheard | :noise)
+    == (heard.text != "" and not (old self).recognizes(phrase, heard))
+  claim (result is :noise)
+    == (heard != phrase and heard.text != "" and (old @mishearings).is_noise(heard))
 
+  is_new = @mishearings.times(phrase, heard) == 0
   outcome: Outcome = if heard == phrase {
     :exact
   } else if heard.is_silence() {
     :silence
-  } else if @mishearings.times(phrase, heard) == 0 {
+  } else if @mishearings.is_noise(heard) {
+    :noise
+  } else if is_new {
     :misheard
   } else {
     :familiar
@@ -317,7 +328,9 @@ pub fn Vocabulary.hear(edit self, phrase: Words, heard: Words) -> Outcome {
   for _, edit action in @actions {
     if action.phrase == phrase {
       action.test = action.test.after(outcome)
-    } else if outcome is :misheard and @mishearings.is_mistakable(heard, action.phrase) {
+    } else if is_new
+        and outcome is :misheard | :noise
+        and @mishearings.is_mistakable(heard, action.phrase) {
       // Its misses stand, or two unreliable phrases could keep excusing each other.
       action.test.repeats_due = full_test.repeats_due
     }
@@ -346,6 +359,16 @@ pub fn Vocabulary.correct(edit self, phrase: Words, heard: Words) {
   }
 }
 
+// Records that `heard` triggered the command of `phrase` when he had given none. A phrase's own
+// words have to go on working, so they aren't recorded.
+pub fn Vocabulary.call_noise(edit self, phrase: Words, heard: Words) {
+  if heard == phrase { return }
+  @mishearings.record_noise(heard)
+  for _, edit action in @actions {
+    if action.phrase == phrase { action.test = action.test.reopened() }
+  }
+}
+
 fn Test.reopened(self) -> Test {
   Test { ..self, repeats_due: max(@repeats_due, full_test.repeats_due) }
 }
@@ -353,7 +376,7 @@ fn Test.reopened(self) -> Test {
 fn Test.after(self, outcome: Outcome) -> Test {
   match outcome {
     :exact | :familiar => Test { ..self, repeats_due: max(@repeats_due - 1, 0) }
-    :misheard | :silence => Test { ..full_test, misses: @misses + 1 }
+    :misheard | :silence | :noise => Test { ..full_test, misses: @misses + 1 }
   }
 }
 

@@ -216,6 +216,28 @@ test "a phrase with ten mishearings takes no new one from a correction, but coun
   expect home.mishearings.times(bed, Words("9")) == 2
 }
 
+test "noise reopens its own phrase alone, and is a miss for any phrase but itself" {
+  var home = tested_home()
+  (bed, blinds, noise) = (Words("bed up"), Words("blinds up"), Words("call for kelp"))
+  home.mishearings.record(bed, noise)
+  home.call_noise(bed, noise)
+  expect home.actions["bed"].test == Test { repeats_due: 3 }
+  expect (home.due("blinds"), home.due("help")) == (0, 0)
+
+  // It only puts others at risk when it's new for the phrase.
+  expect home.hear(bed, noise) == :noise and home.actions["bed"].test.misses == 1
+  expect home.due("help") == 0
+  expect home.hear(blinds, noise) == :noise and home.due("help") == 3
+  expect home.status("bed") == :confused
+  expect home.hear(noise, noise) == :exact
+}
+
+test "a phrase's own words aren't recorded as noise" {
+  var home = tested_home()
+  home.call_noise(Words("bed up"), Words("bed up"))
+  expect home == tested_home()
+}
+
 fn Vocabulary.proposed(self, name: Str) -> List<Text> {
   @replacements(name).map(replacement => replacement.phrase.text)
 }
