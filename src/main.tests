@@ -733,6 +733,144 @@ test "a use is corrected or called noise once, and an ignored one isn't noise" w
   })
 }
 
+// The next functions follow one fitting through daily use, and each starts where the last ended.
+fn approve_first_list(sam: TestClient, ida: TestClient, fitting: Str) {
+  expect is_refused(says(sam, fitting, "lights on"), "not_approved")
+  approved = approve(sam, fitting, sam.get("{fitting}/draft"))
+  expect approved.json_at("commands.3.triggers") == `["call nurse","nurse"]`
+  for at in 0..4 {
+    expect approved.json_at("commands.{at}.needs_confirmation") == "{at == 0}"
+  }
+
+  expect try_daily_routes(ida, fitting).all(reply => reply.status() == 403)
+  expect try_daily_routes(sign_up("bo"), fitting).all(reply => reply.status() == 404)
+}
+
+fn give_commands(sam: TestClient, fitting: Str) {
+  lights = says(sam, fitting, "Lights, on!")
+  expect lights.text_at("heard") == "lights on" and lights.text_at("action") == "lights-on"
+  expect verdict(lights) == "run"
+  for heard in ["What time is it", ""] { expect verdict(says(sam, fitting, heard)) == "ignored" }
+
+  bed = says(sam, fitting, "Bed up")
+  expect verdict(bed) == "asking costly"
+  expect confirm(sam, fitting, bed, true).text_at("state") == "run"
+  expect is_refused(confirm(sam, fitting, bed, true), "not_asking")
+  expect use_states(sam, fitting) == ["run", "ignored", "ignored", "run"]
+  expect sam.get("{fitting}/uses").text_at("uses.0.id") == bed.text_at("id")
+  actions = sam.get("{fitting}/actions")
+  for at in 0..4 { expect actions.text_at("actions.{at}.status") == "passed" }
+}
+
+fn leave_questions(sam: TestClient, fitting: Str) {
+  first = says(sam, fitting, "bed up")
+  _ = says(sam, fitting, "hello")
+  expect use_states(sam, fitting)[1] == "asking"
+  expect confirm(sam, fitting, first, false).text_at("state") == "declined"
+
+  for heard in ["bed up", "lights off"] { _ = says(sam, fitting, heard) }
+  expect use_states(sam, fitting)[..2] == ["run", "lapsed"]
+
+  last = says(sam, fitting, "bed up")
+  wait(61s)
+  expect is_refused(confirm(sam, fitting, last, true), "not_asking")
+  expect use_states(sam, fitting)[0] == "lapsed"
+}
+
+fn confuse_the_lights(sam: TestClient, fitting: Str) {
+  fingerprint = sam.get("{fitting}/approval").text_at("fingerprint")
+  use = says(sam, fitting, "lights on")
+  expect verdict(use) == "run"
+  expect is_refused(correct(sam, fitting, use, "lights-on"), "not_a_mistake")
+  expect is_refused(correct(sam, fitting, use, "fan"), "not_approved")
+  expect correct(sam, fitting, use, "lights-off").status() == 200
+  expect is_refused(correct(sam, fitting, use, "lights-off"), "already_corrected")
+
+  expect sam.get("{fitting}/actions/lights-on").text_at("status") == "confused"
+  off = sam.get("{fitting}/actions/lights-off")
+  expect off.text_at("status") == "confused"
+  expect off.text_at("replacements.0.phrase") == "darkness please"
+  approval = sam.get("{fitting}/approval")
+  expect approval.text_at("fingerprint") == fingerprint
+  expect approval.json_at("confusions")
+    == `[{"actions":["lights-on","lights-off"],"transcript":"lights on"}]`
+  expect verdict(says(sam, fitting, "lights on")) == "asking confused mistaken"
+  expect verdict(says(sam, fitting, "Lights off")) == "run"
+}
+
+fn blame_the_television(sam: TestClient, fitting: Str) {
+  use = says(sam, fitting, "nurse")
+  expect verdict(use) == "run" and use.text_at("action") == "nurse"
+  expect call_noise(sam, fitting, use).status() == 200
+  expect progress(sam, fitting, "nurse") == "testing 3"
+  expect sam.get("{fitting}/actions/nurse").json_at("mishearings")
+    == `[{"heard":"nurse","times":2}]`
+
+  for _ in 0..100 { _ = says(sam, fitting, "hello") }
+  kill()
+  start([])
+  expect verdict(says(sam, fitting, "nurse")) == "asking mistaken"
+  expect verdict(says(sam, fitting, "call nurse")) == "run"
+}
+
+fn teach_a_mishearing(sam: TestClient, fitting: Str) {
+  for times in 1..=2 {
+    use = says(sam, fitting, "bad app")
+    expect verdict(use) == "ignored" and correct(sam, fitting, use, "bed-up").status() == 200
+    expect progress(sam, fitting, "bed-up") == "testing 3"
+    expect sam.get("{fitting}/actions/bed-up").int_at("mishearings.0.times") == times
+  }
+
+  expect verdict(says(sam, fitting, "bad app")) == "ignored"
+}
+
+fn fit_again(sam: TestClient, ida: TestClient, fitting: Str) {
+  expect choose(ida, fitting, "lights-off", "darkness please").status() == 200
+  expect verdict(says(sam, fitting, "darkness please")) == "ignored"
+  expect verdict(says(sam, fitting, "lights off")) == "run"
+  _ = put_action(ida, fitting, "lights-off", 8, ["lights off", "darkness please"])
+  expect verdict(says(sam, fitting, "lights off")) == "asking costly"
+
+  var reply = start_sitting(sam, fitting, 30), has_heard_noise = false
+  expect verdict(says(sam, fitting, "lights off")) == "asking costly sitting"
+  while reply.json_at("prompt") != "null" {
+    phrase = reply.text_at("prompt.phrase")
+    is_noise = phrase == "call nurse" and not has_heard_noise
+    reply = answer(sam, fitting, reply, if is_noise { "nurse" } else { phrase })
+    expect reply.text_at("outcome") == if is_noise { "noise" } else { "exact" }
+    if is_noise { has_heard_noise = true }
+  }
+
+  expect has_heard_noise
+}
+
+fn approve_second_list(sam: TestClient, fitting: Str) {
+  draft = sam.get("{fitting}/draft")
+  expect draft.json_at("commands.0.triggers") == `["bed up","bad app"]`
+  expect draft.json_at("commands.3.triggers") == `["call nurse"]`
+  expect approve(sam, fitting, draft).status() == 200
+  expect use_states(sam, fitting).is_empty()
+
+  expect verdict(says(sam, fitting, "lights on")) == "run"
+  for heard in ["nurse", "lights off"] { expect verdict(says(sam, fitting, heard)) == "ignored" }
+  bed = says(sam, fitting, "bad app")
+  expect verdict(bed) == "asking costly" and bed.text_at("action") == "bed-up"
+}
+
+test "the mistakes of one list's daily use are mended in the next" with scenarios {
+  with_server(() => {
+    (sam, ida, fitting) = set_up_tested_home()
+    approve_first_list(sam, ida, fitting)
+    give_commands(sam, fitting)
+    leave_questions(sam, fitting)
+    confuse_the_lights(sam, fitting)
+    blame_the_television(sam, fitting)
+    teach_a_mishearing(sam, fitting)
+    fit_again(sam, ida, fitting)
+    approve_second_list(sam, fitting)
+  })
+}
+
 // The next tests find each route by themselves, starting from what this sets up.
 fn set_up_customer(name: Str) -> Customer {
   (speaker, spare) = (sign_up(name), log_in(name))
