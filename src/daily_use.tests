@@ -1,0 +1,166 @@
+// These tests live with a list at random, and check each use against a diary that's never trimmed.
+const names: List<Text> = ["bed", "nurse", "lights"]
+const phrases: List<Text> = ["bed up", "call nurse", "lights on"]
+const transcripts: List<Text> = ["bed up", "call nurse", "lights on", "nurse", "hello", ""]
+
+type ActionAt = Int where 0 <= it < 3
+type TranscriptAt = Int where 0 <= it < 6
+type UsesAgo = Int where 0 <= it < 3
+
+type Step =
+  | say(TranscriptAt)
+  | chatter
+  | answer(UsesAgo, Bool)
+  | correct(UsesAgo, ActionAt)
+  | call_noise(UsesAgo)
+  | wait_half_a_minute
+  | set_cost(ActionAt, Bool)
+  | remove(ActionAt)
+  | open_or_end_sitting
+
+// Only the bed needs confirmation, and "nurse" is a trigger for the nurse.
+fn first_situation() -> Situation {
+  var home = Vocabulary()
+  for at, name in names {
+    home.put_action(name, if at == 0 { 8 } else { 1 }, [Words(phrases[at])])
+  }
+
+  for _ in 0..2 { _ = home.hear(Words("call nurse"), Words("nurse")) }
+  for phrase in phrases + phrases + phrases { _ = home.hear(Words(phrase), Words(phrase)) }
+
+  Situation { approved: commands.draft(home), home, is_sitting_open: false, now: Moment.epoch() }
+}
+
+fn action_for(heard: Str) -> Text? {
+  if heard == "nurse" { "nurse" } else { names[try phrases.find_where(phrase => phrase == heard)] }
+}
+
+data Entry {
+  heard: Text,
+  second: Int,
+  reasons: List<Text>,
+  yes: Bool? = none,
+  is_corrected: Bool = false,
+}
+
+// A use's id is its position in `entries`. `misheard` pairs an action with what it was heard as.
+data Diary {
+  entries: List<Entry> = [],
+  misheard: List<(Text, Text)> = [("nurse", "nurse"), ("nurse", "nurse")],
+  raised: Set<Text> = Set(),
+  second: Int = 0,
+}
+
+fn Diary.reasons(self, heard: Str, is_sitting_open: Bool) -> List<Text> {
+  action = action_for(heard) else return []
+  var reasons = List<Text>()
+  if action == "bed" or @raised.has(action) { reasons.push("costly") }
+  if @misheard.any(pair => pair.0 != action and pair.1 == heard) { reasons.push("confused") }
+  if @entries.any(entry => entry.heard == heard and entry.is_corrected) { reasons.push("mistaken") }
+  if is_sitting_open { reasons.push("sitting") }
+  reasons
+}
+
+fn Diary.state(self, at: Int) -> UseState {
+  entry = @entries[at]
+  if action_for(entry.heard) is none { return :ignored }
+  if entry.reasons.is_empty() or entry.yes == true { return :run }
+  if entry.yes == false { return :declined }
+
+  is_overtaken = @entries[at + 1..].any(later => action_for(later.heard) is not none)
+  if is_overtaken or @second >= entry.second + 60 { :lapsed } else { :asking }
+}
+
+// Notes a correction, or with no `meant` a call of noise. Returns the refusal's code, or "".
+fn Diary.correct(edit self, at: Int, meant: Text?) -> Text {
+  heard = copy @entries[at].heard
+  if @entries[at].is_corrected { return "already_corrected" }
+  if heard == "" or meant == action_for(heard) { return "not_a_mistake" }
+
+  if @state(at) is :asking { @entries[at].yes = false }
+  @entries[at].is_corrected = true
+  if meant is some(action) { @misheard.push((action, heard)) }
+  ""
+}
+
+fn refusal(attempt: fn() -> Use fails error.Error) -> Text {
+  _ = attempt() catch failure { return "{failure.code}" }
+  ""
+}
+
+fn say(edit log: UseLog, edit diary: Diary, situation: Situation, heard: Str) {
+  _ = log.hear("{diary.entries.size}", Words(heard), situation)
+  reasons = diary.reasons(heard, situation.is_sitting_open)
+  diary.entries.push(Entry { heard, second: diary.second, reasons })
+}
+
+fn take_step(edit log: UseLog, edit diary: Diary, edit world: Situation, step: Step) {
+  latest = diary.entries.size - 1
+  match step {
+    :say(at) => say(edit log, edit diary, world, transcripts[at])
+    :chatter => for _ in 0..49 { say(edit log, edit diary, world, "hello") }
+    :answer(ago, yes) => {
+      at = Size.of(latest - ago) else return
+      is_asking = diary.state(at) is :asking
+      expect refusal(() => log.confirm("{at}", yes, world.now))
+        == if is_asking { "" } else { "not_asking" }
+      if is_asking { diary.entries[at].yes = yes }
+    }
+    :correct(ago, meant) => {
+      at = Size.of(latest - ago) else return
+      code =
+        refusal(() => log.correct(edit world.home, world.approved, "{at}", names[meant], world.now))
+      expect code == diary.correct(at, names[meant])
+    }
+    :call_noise(ago) => {
+      at = Size.of(latest - ago) else return
+      code = refusal(() => log.call_noise(edit world.home, world.approved, "{at}", world.now))
+      expect code == diary.correct(at, none)
+    }
+    :wait_half_a_minute => {
+      world.now += 30s
+      diary.second += 30
+    }
+    :set_cost(at, is_high) => if world.home.actions.has(names[at]) {
+      world.home.put_action(names[at], if is_high { 8 } else { 7 }, [Words(phrases[at])])
+      if is_high { diary.raised.add(names[at]) } else { diary.raised.swap_remove(names[at]) }
+    }
+    :remove(at) => if world.home.actions.has(names[at]) {
+      world.home.remove_action(names[at])
+      diary.raised.swap_remove(names[at])
+    }
+    :open_or_end_sitting => world.is_sitting_open = not world.is_sitting_open
+  }
+}
+
+fn check_uses(log: UseLog, diary: Diary, world: Situation) {
+  oldest = max(diary.entries.size - 100, 0)
+  expect log.by_id.size == diary.entries.size - oldest
+  for at in oldest..diary.entries.size {
+    (entry, use) = (diary.entries[at], log.by_id.value_at(at - oldest))
+    expect log.by_id.key_at(at - oldest) == "{at}" and use.heard.text == entry.heard
+    expect use.action == action_for(entry.heard) and use.state_at(world.now) == diary.state(at)
+    expect use.reasons.map(reason => "{reason.name}") == entry.reasons
+    expect (use.correction is not none) == entry.is_corrected
+  }
+
+  for at, name in names {
+    for heard in transcripts {
+      expect world.home.mishearings.times(Words(phrases[at]), Words(heard))
+        == diary.misheard.count(pair => pair == (name, heard))
+    }
+  }
+}
+
+test "whatever happens at home, each use stands as the diary says" (steps: List<Step>) {
+  var log = UseLog(), diary = Diary {}, world = first_situation()
+  for step in steps {
+    before = copy world.home
+    take_step(edit log, edit diary, edit world, step)
+    check_uses(log, diary, world)
+    for name, action in world.home.actions {
+      was = before.actions[name].test
+      expect action.test.repeats_due >= was.repeats_due and action.test.misses == was.misses
+    }
+  }
+}
