@@ -4,7 +4,7 @@ import error
 import server/store
 import ./commands { Command, CommandList }
 import ./mishearings { Hearing }
-import ./vocabulary { Vocabulary }
+import ./vocabulary { Vocabulary, is_earned }
 import ./words { Words }
 
 const max_uses = 100
@@ -35,6 +35,13 @@ pub fn Use.state_at(self, now: Moment) -> UseState {
 // The latest uses of one approved list, oldest first. `mistaken` has each trigger whose use he has
 // corrected or called noise, however long ago that use was.
 pub type UseLog { pub readonly by_id: Map<Text, Use> = Map(), mistaken: Set<Words> = Set() }
+  // **Never without his yes.** Nothing but his answer to a question turns it into a run.
+  claim every method except [confirm] {
+    every id, use in @by_id {
+      if use.state is :run and (old @by_id).get(id) is some(was) { was.state is :run }
+    }
+  }
+
 pub UseLog is Equal
 pub UseLog is store.Row
 
@@ -45,9 +52,16 @@ pub data Situation { approved: CommandList, home: Vocabulary, is_sitting_open: B
 
 pub fn UseLog.hear(edit self, id: Str, heard: Words, situation: Situation) -> Use {
   require not @by_id.has(id)
+  claim result == (old self).judge(heard, situation) and @by_id.get(id) == result
+  claim @may_follow(old self, situation)
 
-  use = @judge(heard, situation)
-  if use.action is not none {
+  // A yes can't be taken for an earlier question than the one that he was last asked.
+  claim every other, use in @by_id {
+    if other != id and result.action is not none { use.state is not :asking }
+  }
+
+  judged = @judge(heard, situation)
+  if judged.action is not none {
     for _, edit earlier in @by_id {
       if earlier.state is :asking { earlier.state = :lapsed }
     }
@@ -58,15 +72,55 @@ pub fn UseLog.hear(edit self, id: Str, heard: Words, situation: Situation) -> Us
     @by_id.retain((other, _) => other != oldest)
   }
 
-  @by_id[id] = use
-  use
+  @by_id[id] = judged
+  judged
 }
 
 fn triggered(approved: CommandList, heard: Words) -> read Command? {
   approved.commands.first_where(command => command.triggers.has(heard))
 }
 
+// Whether some other approved phrase than that of `command` has been heard as `heard`.
+spec fn Situation.could_be_another(self, command: Command, heard: Words) -> Bool {
+  any other in @approved.commands {
+    other.action != command.action and @home.mishearings.times(other.phrase, heard) > 0
+  }
+}
+
+spec fn Situation.is_costly(self, command: Command) -> Bool {
+  command.needs_confirmation
+    or any name, action in @home.actions { name == command.action and action.cost >= 8 }
+}
+
 fn UseLog.judge(self, heard: Words, situation: Situation) -> Use {
+  claim result.heard == heard and result.heard_at == situation.now and result.correction is none
+
+  // **Only a trigger.** Any other words are ignored.
+  claim if situation.approved.commands.all(command => not command.triggers.has(heard)) {
+    result.state is :ignored and result.action is none and result.reasons.is_empty()
+  }
+
+  // A trigger is taken for its own command, and asks exactly if there's a reason to.
+  claim every command in situation.approved.commands {
+    if command.triggers.has(heard) {
+      result.action == command.action
+        and result.reasons.has(:costly) == situation.is_costly(command)
+        and result.reasons.has(:confused) == situation.could_be_another(command, heard)
+        and result.reasons.has(:mistaken) == @mistaken.has(heard)
+        and result.reasons.has(:sitting) == situation.is_sitting_open
+        and if result.reasons.is_empty() { result.state is :run } else { result.state is :asking }
+    }
+  }
+
+  // **No wrong action.** Nothing runs unasked if he's known to say those words for another command.
+  claim every command in situation.approved.commands {
+    if result.state is :run
+        and (command.triggers.has(heard)
+          or situation.home.mishearings.times(command.phrase, heard) > 0) {
+      result.action == command.action
+    }
+  }
+
   command = triggered(situation.approved, heard)
     else return Use { heard, heard_at: situation.now, action: none, state: :ignored, reasons: [] }
 
@@ -95,6 +149,12 @@ fn UseLog.applies(
 }
 
 pub fn UseLog.confirm(edit self, id: Str, yes: Bool, now: Moment) -> Use {
+  // **One answer, in time.**
+  claim succeeds
+    == ((old @by_id).get(id) is some(was) and was.state is :asking and now - was.heard_at < 60s)
+  claim if succeeds { @by_id.get(id) == result and (result.state is :run) == yes }
+  claim every other: Text { other == id or @by_id.get(other) == (old @by_id).get(other) }
+
   edit use = @by_id.get(id) else fail error.not_found()
   if use.state_at(now) is not :asking {
     fail error.conflict("that use isn't waiting for an answer", code: "not_asking")
@@ -113,6 +173,24 @@ pub fn UseLog.correct(
   meant: Str,
   now: Moment,
 ) -> Use {
+  claim if succeeds {
+    @only_corrects(old self, id, now) and @by_id.get(id) == result
+  }
+
+  claim every situation: Situation {
+    if succeeds { @may_follow(old self, situation) }
+  }
+
+  claim is_earned(old home, home, none)
+  claim if succeeds {
+    @correction_since(old self) is some(given)
+      and given.heard == result.heard
+      and approved.commands.any(
+        command => command.action == meant and command.phrase == given.phrase
+      )
+      and home.mishearings.adds_only((old home).mishearings, given)
+  }
+
   use = @uncorrected(id)
   command = approved.commands.first_where(each => each.action == meant)
     else fail error.conflict("the approved list has no such action", code: "not_approved")
@@ -130,10 +208,28 @@ pub fn UseLog.call_noise(
   id: Str,
   now: Moment,
 ) -> Use {
+  claim if succeeds {
+    @only_corrects(old self, id, now) and @by_id.get(id) == result
+  }
+
   use = @uncorrected(id)
   command = triggered(approved, use.heard) else fail not_a_mistake()
   home.call_noise(command.phrase, use.heard)
   @save_correction(id, :noise, now)
+}
+
+// Whether the only change since `earlier` is that the use `id` was corrected, for the first time.
+// That declines a question, and makes a trigger ask from then on.
+spec fn UseLog.only_corrects(self, earlier: UseLog, id: Str, now: Moment) -> Bool {
+  earlier.by_id.get(id) is some(was)
+    and @by_id.get(id) is some(use)
+    and was.correction is none
+    and use.correction is not none
+    and use == Use { ..was, state: use.state, correction: use.correction }
+    and use.state == (if was.state_at(now) is :asking { :declined } else { was.state })
+    and (use.action is none or @mistaken.has(use.heard))
+    and @mistaken.has_all(earlier.mistaken)
+    and every other: Text { other == id or @by_id.get(other) == earlier.by_id.get(other) }
 }
 
 fn UseLog.uncorrected(self, id: Str) -> Use {
@@ -170,4 +266,25 @@ pub fn UseLog.correction_since(self, earlier: UseLog) -> Hearing? {
   }
 
   none
+}
+
+// Whether this may be stored in place of `earlier`. A new use is just as the situation says, and no
+// mistake is forgotten.
+pub fn UseLog.may_follow(self, earlier: UseLog, situation: Situation) -> Bool {
+  @mistaken.has_all(earlier.mistaken) and every id, use in @by_id {
+    if earlier.by_id.get(id) is some(was) {
+      use.may_follow(was, situation.now)
+        and (use.correction == was.correction or use.action is none or @mistaken.has(use.heard))
+    } else {
+      use == earlier.judge(use.heard, situation)
+    }
+  }
+}
+
+// **Once for each use.** Only a question changes its state, and it only runs if it hasn't lapsed.
+fn Use.may_follow(self, was: Use, now: Moment) -> Bool {
+  self == Use { ..was, state: @state, correction: was.correction else @correction }
+    and (@state == was.state
+      or (was.state is :asking and @state is :declined | :lapsed)
+      or (was.state_at(now) is :asking and @state is :run))
 }

@@ -15,6 +15,7 @@ import ./accounts
 import ./action_routes
 import ./approval
 import ./approval_routes
+import ./daily_use
 import ./fitting_routes
 import ./sitting
 import ./sitting_routes
@@ -25,11 +26,13 @@ import ./use_routes
 claim never uses private_rows.read_as except [access.participant, state.State.rules]
 claim never uses access.participant except [access.viewer, access.editor]
 
-// Starting, answering, stopping and approving each come only from the request that's meant for it.
+// Each of these comes only from the request that's meant for it.
 claim never uses sitting.Sitting.start except [sitting_routes.start]
 claim never uses sitting.Sitting.answer except [sitting_routes.answer]
 claim never uses sitting.Sitting.stop except [sitting_routes.stop]
 claim never uses approval.Approval.new except [approval_routes.approve]
+claim never uses daily_use.UseLog.hear except [use_routes.hear]
+claim never uses daily_use.UseLog.confirm except [use_routes.confirm]
 
 fn add_routes(edit router: http.Router<Text>) {
   accounts.add_routes(edit router)

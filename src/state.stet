@@ -4,7 +4,7 @@ import server/saved_state { Tx }
 import server/store
 import ./approval { Approval }
 import ./commands { CommandList }
-import ./daily_use { UseLog }
+import ./daily_use { Situation, UseLog }
 import ./mishearings { Hearing }
 import ./sitting { Sitting }
 import ./vocabulary { Vocabulary }
@@ -105,6 +105,15 @@ fn answer_in(id: Str, was: read Private<Sitting>?, now: read Private<Sitting>?) 
 // The mishearing that the speaker reported in a change to his uses, if any.
 fn correction_in(id: Str, was: read Private<UseLog>?, now: read Private<UseLog>?) -> Hearing? {
   (try contents(id, now)).correction_since(try contents(id, was))
+}
+
+fn situation_in(state: State, id: Str, now: Moment) -> Situation? {
+  Situation {
+    approved: (try contents(id, state.approvals.get(id))).list,
+    home: contents(id, state.vocabularies.get(id)) else Vocabulary(),
+    is_sitting_open: contents(id, state.sittings.get(id)) is some(latest) and latest.ending is none,
+    now,
+  }
 }
 
 // A proof reads a call that never returns as none, so a rule can use this where it can't use
@@ -223,6 +232,22 @@ pub State is saved_state.Stored {
       follows_answers,
     )
     proved require kept_follows_answers
+
+    follows_list = use_logs.all_changes(before.use_logs, (id, was, now) => {
+      empty = UseLog()
+      later = contents(id, now) else return true
+      if later == empty {
+        return contents(id, approvals.get(id))?.approved_at == tx.now
+      }
+
+      later.may_follow(
+        contents(id, was) else empty,
+        situation_in(before, id, tx.now) else return false,
+      )
+    })
+
+    kept_follows_list = tx.keeps_rule("a use runs once, as the approved list says", follows_list)
+    proved require kept_follows_list
 
     // **The approved list is the draft of that moment.** This is only proved. To check it as well
     // would double the time of an approval.

@@ -1,7 +1,6 @@
 // These tests break each rule in `State.rules` on purpose. The routes never do, so nothing else
 // would notice if a rule were weakened or removed.
 import error
-import ./daily_use { Situation }
 import ./words { Words }
 
 fn person(name: Str) -> Person { Person { id: name, name } }
@@ -77,11 +76,6 @@ test "only the speaker changes the approved list" {
 }
 
 fn add_use_log(edit state: State) { state.use_logs.put("home", Private("home", UseLog())) }
-
-test "only the speaker changes the uses" {
-  expect is_allowed("sam", add_use_log)
-  expect not is_allowed(each("ida", "bo", ""), add_use_log)
-}
 
 fn State.home(self) -> Vocabulary {
   contents("home", @vocabularies.get("home")) else Vocabulary()
@@ -248,7 +242,7 @@ fn State.list(self) -> CommandList {
 }
 
 fn State.situation(self) -> Situation {
-  Situation { approved: @list(), home: @home(), is_sitting_open: false, now: Moment.epoch() }
+  situation_in(self, "home", Moment.epoch()) else panic("there's no list")
 }
 
 // Makes a use, as the route does. Its id is what was heard.
@@ -276,6 +270,12 @@ fn in_daily_use(heard: [Str]) -> State {
   state
 }
 
+test "only the speaker changes the uses" {
+  expect broken_rule(in_daily_use([]), "sam", state => state.use("fan on")) == ""
+  expect broken_rule(in_daily_use([]), each("ida", "bo", ""), state => state.use("fan on"))
+    == "only the speaker changes the uses"
+}
+
 test "a correction adds its own mishearing, once" {
   before = in_daily_use(["van on", "hello"])
   expect broken_rule(before, "sam", state => state.correct("van on", "fan")) == ""
@@ -289,6 +289,44 @@ test "a correction adds its own mishearing, once" {
 
   expect broken
     == "only an answer moves a test along, and only that or a correction adds a mishearing"
+}
+
+// A log whose one use is "fan on", as it would be judged in `situation`.
+fn fan_log(situation: Situation) -> UseLog {
+  var log = UseLog()
+  _ = log.hear("fan on", Words("fan on"), situation)
+  log
+}
+
+test "a use runs once, as the approved list says" {
+  rule = "a use runs once, as the approved list says"
+  var before = in_daily_use([])
+  ran = fan_log(before.situation())
+  before.save_sitting(Sitting.start(5, before.home(), "prompt"))
+  asking = fan_log(before.situation())
+  expect broken_rule(before, "sam", state => state.save_log(asking)) == ""
+  expect broken_rule(before, "sam", state => state.save_log(ran)) == rule
+  expect broken_rule(sample_state(), "sam", state => state.save_log(ran)) == rule
+
+  // A question that has its answer isn't asked again, and doesn't get another.
+  var confirmed = copy asking, declined = copy asking
+  _ = confirmed.confirm("fan on", true, Moment.epoch())
+  _ = declined.confirm("fan on", false, Moment.epoch())
+  before.save_log(asking)
+  expect broken_rule(before, "sam", state => state.save_log(confirmed)) == ""
+  (answered, changed) = each((confirmed, asking), (declined, confirmed))
+  before.save_log(answered)
+  expect broken_rule(before, "sam", state => state.save_log(changed)) == rule
+}
+
+test "a question doesn't run once it has lapsed" {
+  var before = in_daily_use([])
+  long_ago = Moment.epoch() - 60s
+  var log = fan_log(Situation { ..before.situation(), is_sitting_open: true, now: long_ago })
+  before.save_log(log)
+  _ = log.confirm("fan on", true, long_ago)
+  expect broken_rule(before, "sam", state => state.save_log(log))
+    == "a use runs once, as the approved list says"
 }
 
 test "a speaker has at most 20 fittings" {

@@ -39,6 +39,10 @@ data UseReply {
 UseReply is Json { writes_null = true }
 
 fn reply_for(id: Str, use: Use, now: Moment) -> UseReply {
+  // The client is told to run only a use that's saved as run, and only that use's action.
+  claim (result.state is :run) == (use.state is :run)
+  claim result.id == id and result.action == use.action
+
   UseReply {
     id,
     heard: use.heard.text,
@@ -52,6 +56,11 @@ fn reply_for(id: Str, use: Use, now: Moment) -> UseReply {
 data NewUse is Json { heard: Text }
 
 fn hear(caller: SignedIn<Text>, request: Request, id: Str, new: NewUse) -> Response {
+  claim before UseLog.hear(_, _, words, _) {
+    sent = Words(new.heard)
+    if sent.text.size <= 400 { words == sent } else { words.text == "" }
+  }
+
   heard = Words.from_transcript(new.heard)
   database.write(request, caller, (state, tx) => {
     speaker = access.speaker(state, tx, id)
@@ -89,6 +98,8 @@ fn confirm(
   use: Str,
   given: Confirmation,
 ) -> Response {
+  claim before UseLog.confirm(_, use_id, yes, _) { use_id == use and yes == given.yes }
+
   database.write(request, caller, (state, tx) => {
     var (log, _) = uses_and_list(state, access.speaker(state, tx, id))
     confirmed = log.confirm(use, given.yes, tx.now)

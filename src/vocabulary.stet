@@ -343,10 +343,29 @@ fn Vocabulary.is_in_use(self, phrase: Words) -> Bool {
   @actions.any((_, action) => action.phrase == phrase)
 }
 
+// Whether this is `was` with three hearings due, and with the same misses.
+spec fn Action.reopens(self, was: Action) -> Bool {
+  self == Action { ..was, test: Test { ..was.test, repeats_due: max(was.test.repeats_due, 3) } }
+}
+
 // Records that `phrase` was misheard at home. That isn't a try in any test, so it's neither a
 // recognition nor a miss.
 pub fn Vocabulary.correct(edit self, phrase: Words, heard: Words) {
   require heard != phrase, not heard.is_silence()
+  claim @mishearings.adds_only(old @mishearings, Hearing { phrase, heard })
+
+  // It's recorded, unless it would be the phrase's eleventh.
+  claim (@mishearings.times(phrase, heard) > (old @mishearings).times(phrase, heard))
+    == ((old @mishearings).times(phrase, heard) > 0 or (old @mishearings).of(phrase).size < 10)
+
+  // A test is reopened exactly if a new mishearing of a phrase in use could be taken for its own.
+  claim every name, was in old @actions {
+    is_at_risk = (old @mishearings).times(phrase, heard) == 0
+      and @mishearings.times(phrase, heard) > 0
+      and (old @actions).any((_, action) => action.phrase == phrase)
+      and (was.phrase == phrase or @mishearings.is_mistakable(heard, was.phrase))
+    @actions.get(name) is some(now) and if is_at_risk { now.reopens(was) } else { now == was }
+  }
 
   is_new = @mishearings.times(phrase, heard) == 0
   if is_new and @mishearings.is_hopeless(phrase) { return }
@@ -362,6 +381,16 @@ pub fn Vocabulary.correct(edit self, phrase: Words, heard: Words) {
 // Records that `heard` triggered the command of `phrase` when he had given none. A phrase's own
 // words have to go on working, so they aren't recorded.
 pub fn Vocabulary.call_noise(edit self, phrase: Words, heard: Words) {
+  claim every words: Words {
+    @mishearings.is_noise(words)
+      == ((old @mishearings).is_noise(words) or (words == heard and heard != phrase))
+  }
+
+  claim every name, was in old @actions {
+    is_at_risk = was.phrase == phrase and heard != phrase
+    @actions.get(name) is some(now) and if is_at_risk { now.reopens(was) } else { now == was }
+  }
+
   if heard == phrase { return }
   @mishearings.record_noise(heard)
   for _, edit action in @actions {
