@@ -23,6 +23,9 @@ pub fn participant(state: State, member_id: Str, id: Str) -> Participant {
   claim if succeeds { takes_part(state, member_id, result.reader.owner) }
   claim succeeds == takes_part(state, member_id, id)
   claim if succeeds { result.reader.owner == id }
+  claim if succeeds {
+    result.is_speaker == (state.fittings.row(id)?.speaker.id == member_id)
+  }
 
   fitting = error.found(state.fittings.get(id))
   if not fitting.includes(member_id) { fail error.not_found() }
@@ -35,12 +38,18 @@ pub fn participant(state: State, member_id: Str, id: Str) -> Participant {
 
 pub fn viewer(state: State, caller: SignedIn<Text>, id: Str) -> Participant {
   claim if succeeds { takes_part(state, caller.id, result.reader.owner) }
+  claim if succeeds {
+    result.is_speaker == (state.fittings.row(result.reader.owner)?.speaker.id == caller.id)
+  }
 
   participant(state, caller.id, id)
 }
 
 pub fn editor(state: State, tx: Tx, id: Str) -> Participant {
   claim if succeeds { takes_part(state, tx.user_id, result.reader.owner) }
+  claim if succeeds {
+    result.is_speaker == (state.fittings.row(result.reader.owner)?.speaker.id == tx.user_id)
+  }
 
   participant(state, tx.user_id, id)
 }
@@ -100,6 +109,8 @@ pub fn Participant.approval(self, state: State) -> Approval? {
 
 // Overheard talk is private, so the installer gets 403.
 pub fn Participant.use_log(self, state: State) -> UseLog {
+  claim succeeds == @is_speaker
+
   @check_is_speaker()
   @open(state.use_logs.get(@reader.owner)) else UseLog()
 }

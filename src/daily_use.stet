@@ -4,7 +4,7 @@ import error
 import server/store
 import ./commands { Command, CommandList }
 import ./mishearings { Hearing }
-import ./vocabulary { Vocabulary, is_earned }
+import ./vocabulary { Vocabulary, is_earned, keeps_tests }
 import ./words { Words }
 
 const max_uses = 100
@@ -181,7 +181,7 @@ pub fn UseLog.correct(
     if succeeds { @may_follow(old self, situation) }
   }
 
-  claim is_earned(old home, home, none)
+  claim is_earned(old home, home, none) and keeps_tests(old home, home)
   claim if succeeds {
     @correction_since(old self) is some(given)
       and given.heard == result.heard
@@ -211,6 +211,8 @@ pub fn UseLog.call_noise(
   claim if succeeds {
     @only_corrects(old self, id, now) and @by_id.get(id) == result
   }
+
+  claim keeps_tests(old home, home)
 
   use = @uncorrected(id)
   command = triggered(approved, use.heard) else fail not_a_mistake()

@@ -249,6 +249,22 @@ pub State is saved_state.Stored {
     kept_follows_list = tx.keeps_rule("a use runs once, as the approved list says", follows_list)
     proved require kept_follows_list
 
+    // So a change that leaves any use on record hasn't touched the approved list.
+    forgets_uses = approvals.all_changes(before.approvals, (id, _, _) => {
+      (contents(id, use_logs.get(id)) else return true) == UseLog()
+    })
+
+    kept_forgets_uses = tx.keeps_rule("a new approval forgets every use", forgets_uses)
+    proved require kept_forgets_uses
+
+    spares_tests = use_logs.all_changes(before.use_logs, (id, _, _) => {
+      earlier = contents(id, before.vocabularies.get(id)) else return true
+      vocabulary.keeps_tests(earlier, contents(id, vocabularies.get(id)) else return true)
+    })
+
+    kept_spares_tests = tx.keeps_rule("daily use takes no hearing off a test", spares_tests)
+    proved require kept_spares_tests
+
     // **The approved list is the draft of that moment.** This is only proved. To check it as well
     // would double the time of an approval.
     if not tx.skips_proof {

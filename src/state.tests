@@ -62,9 +62,11 @@ test "only the speaker starts a sitting or answers in one" {
   expect not is_allowed(each("ida", "bo", ""), add_sitting)
 }
 
-fn add_approval(edit state: State) {
+fn add_approval(edit state: State) { approve_fan(edit state, 1) }
+
+fn approve_fan(edit state: State, cost: Int) {
   var home = Vocabulary()
-  home.put_action("fan", 1, [Words("fan on")])
+  home.put_action("fan", cost, [Words("fan on")])
   _ = home.hear(Words("fan on"), Words("fan on"))
   seen = approval.show(commands.draft(home)).fingerprint
   state.approvals.put("home", Private("home", Approval(home, seen, Moment.epoch())))
@@ -327,6 +329,28 @@ test "a question doesn't run once it has lapsed" {
   _ = log.confirm("fan on", true, long_ago)
   expect broken_rule(before, "sam", state => state.save_log(log))
     == "a use runs once, as the approved list says"
+}
+
+test "a new approval forgets every use" {
+  before = in_daily_use(["fan on"])
+  forgets = each(true, false)
+  broken = broken_rule(before, "sam", state => {
+    approve_fan(edit state, 2)
+    if forgets { add_use_log(edit state) }
+  })
+
+  expect broken == if forgets { "" } else { "a new approval forgets every use" }
+}
+
+test "daily use takes no hearing off a test" {
+  var before = in_daily_use([])
+  before.save_sitting(Sitting.start(5, before.home(), "prompt"))
+  broken = broken_rule(before, "sam", state => {
+    state.use("fan on")
+    state.answer("fan on")
+  })
+
+  expect broken == "daily use takes no hearing off a test"
 }
 
 test "a speaker has at most 20 fittings" {

@@ -90,6 +90,16 @@ pub fn is_earned(before: Vocabulary, after: Vocabulary, answer: Hearing?) -> Boo
   }
 }
 
+// Whether every action keeps its phrase and its misses, and has at least as many hearings due.
+pub fn keeps_tests(before: Vocabulary, after: Vocabulary) -> Bool {
+  every name, was in before.actions {
+    after.actions.get(name) is some(action)
+      and action.phrase == was.phrase
+      and action.test.misses == was.test.misses
+      and action.test.repeats_due >= was.test.repeats_due
+  }
+}
+
 // A new phrase needs three hearings if it was ever misheard or resembles another, and otherwise
 // one.
 spec fn Vocabulary.is_first_test(self, name: Str, action: Action) -> Bool {
