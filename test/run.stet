@@ -18,6 +18,8 @@ data Sitting is Json { prompt: Prompt? }
 data Answer is Json { prompt: Text, heard: Text }
 data Command is Json { action: Text, triggers: List<Text>, needs_confirmation: Bool }
 data Commands is Json { fingerprint: Text, commands: List<Command> }
+data Use is Json { id: Text, action: Text?, state: Text, corrected: Bool }
+data Uses is Json { uses: List<Use> }
 
 const action_count = 100
 const mishearings_per_phrase = 9  // A tenth would rule the phrase out.
@@ -56,6 +58,27 @@ fn sit(api: web.Client, id: Str, edit rng: random.Rng, edit misheard: Map<Text, 
   }
 }
 
+fn say(api: web.Client, id: Str, heard: Str) -> Use {
+  api.post_json<Use>("/fittings/{id}/uses", json.object().put("heard", heard).finish())
+}
+
+// Gives each command, calls it noise, confirms it, and corrects a long mishearing to it.
+fn use_every_command(api: web.Client, id: Str, list: Commands, edit rng: random.Rng) {
+  for command in list.commands {
+    first = say(api, id, command.triggers[0])
+    if first.action != command.action { panic("a trigger was taken for another action") }
+    _ = api.post_json<Use>("/fittings/{id}/uses/{first.id}/noise", `{}`)
+
+    second = say(api, id, command.triggers[0])
+    confirmed = api.post_json<Use>("/fittings/{id}/uses/{second.id}/confirmation", `{"yes":true}`)
+    if confirmed.state != "run" { panic("a confirmed use is {confirmed.state}") }
+
+    misheard = say(api, id, gibberish(edit rng, 400))
+    meant = json.object().put("meant", command.action).finish()
+    _ = api.post_json<Use>("/fittings/{id}/uses/{misheard.id}/correction", meant)
+  }
+}
+
 fn main() {
   url = settings.url("URL") else panic("URL isn't set")
   var api = web.Client { site: web.site(url) }, server = start(), rng = random.new(1)
@@ -88,11 +111,15 @@ fn main() {
   seen = json.object().put("fingerprint", draft.fingerprint).finish()
   _ = api.post_json<Commands>("/fittings/{id}/approval", seen)
   _ = api.request("/fittings/{id}/actions/a0", web.Request { method: "DELETE" })
+  use_every_command(api, id, draft, edit rng)
+  latest = api.get_json<Uses>("/fittings/{id}/uses")
+  if latest.uses.size != 100 { panic("there are {latest.uses.size} uses") }
 
-  // The approval is really on the disk.
+  // The approval and the uses are really on the disk.
   _ = exec.stop(server, :kill, 0s)
   server = start()
   if api.get_json<Commands>("/fittings/{id}/approval") != draft { panic("the approval is lost") }
+  if api.get_json<Uses>("/fittings/{id}/uses") != latest { panic("the uses are lost") }
 
   // On Windows, :term is a kill.
   stopped = exec.stop(server, :term, 10s)
