@@ -6,6 +6,8 @@ The **speaker** creates a fitting and names an **installer**, who lists actions,
 and what each action costs if it's triggered by mistake. In short sittings, the speaker says each
 prompted phrase and his client submits what it heard. The service tracks mishearings, proposes
 replacements and retests the phrases at risk. It ends with a command list for him to approve.
+From then on his client asks the service what to do with each thing that it hears, and the mistakes
+that he corrects go into the next list.
 
 ## Running it
 
@@ -13,7 +15,7 @@ replacements and retests the phrases at risk. It ends with a command list for hi
     tmp/main
 
 It listens on 127.0.0.1:8080 and keeps its data in data/. `HOST`, `PORT` and `DATA` change those.
-This is a whole fitting, for one action:
+This is a whole fitting, for one action, and then its daily use:
 
 ```sh
 field() { python3 -c "import json, sys; print(json.load(sys.stdin)$1)"; }
@@ -31,6 +33,19 @@ call $sam POST $f/sitting/answers '{"prompt": "'$prompt'", "heard": "bed up"}'
 
 fingerprint=$(call $sam GET $f/draft | field "['fingerprint']")
 call $sam POST $f/approval '{"fingerprint": "'$fingerprint'"}'
+
+# The bed is costly, so this use is "asking". His yes makes it "run".
+use=$(call $sam POST $f/uses '{"heard": "Bed up!"}' | field "['id']")
+call $sam POST $f/uses/$use/confirmation '{"yes": true}'
+
+# This one is "ignored", so he says what he meant.
+use=$(call $sam POST $f/uses '{"heard": "bad app"}' | field "['id']")
+call $sam POST $f/uses/$use/correction '{"meant": "bed-up"}'
+
+# This one came from the television.
+use=$(call $sam POST $f/uses '{"heard": "bed up"}' | field "['id']")
+call $sam POST $f/uses/$use/noise
+call $sam GET $f/uses
 ```
 
 ## Routes
@@ -59,26 +74,56 @@ call $sam POST $f/approval '{"fingerprint": "'$fingerprint'"}'
 | `GET /draft` | Both | | Shows the list, once every action has passed |
 | `POST /approval` | Speaker | `fingerprint` | Approves the draft that has that fingerprint |
 | `GET /approval` | Both | | Shows the approved list, and any confusions found since |
+| `POST /uses` | Speaker | `heard` | Says what to do with something that was heard, as a new use (201) |
+| `POST /uses/:use/confirmation` | Speaker | `yes` | Answers a use that's asking |
+| `POST /uses/:use/correction` | Speaker | `meant` | Says which action he wanted |
+| `POST /uses/:use/noise` | Speaker | | Says that he gave no command |
+| `GET /uses` | Speaker | | Lists the latest 100 uses, newest first. Each approval forgets them all |
 
 A refusal looks like `{"error": "not_ready", "message": "…"}`. A write may be retried safely under
 the same `Idempotency-Key` header.
+
+A use has an `id`, `heard`, `action`, `state`, `reasons` and `corrected`. **The client runs the
+action when `POST /uses` or a confirmation returns `run`, and once for each `id`.** A retry, a
+correction and the list all show that same use as `run` again. These five routes give 409
+`not_approved` until there's an approved list, and 404 for a use that's no longer listed. The other
+refusals are 409 `not_asking`, `already_corrected`, `not_a_mistake` (for silence, for meaning the
+action that was triggered, or for calling an ignored use noise) and `not_approved` for an action
+that the list lacks.
 
 ## How it decides
 
 - **Words.** Phrases and transcripts are put in Unicode's NFKC form and case-folded. Apostrophes are
   dropped, and any other run of punctuation, symbols or spaces is one break between words. So
-  "Lights, on!" is "lights on", but "Wi-Fi" isn't "WiFi", and "2" isn't "two". The home's controller
-  has to do the same before it looks a transcript up in the list.
+  "Lights, on!" is "lights on", but "Wi-Fi" isn't "WiFi", and "2" isn't "two". `POST /uses` reads
+  them the same way.
 - **Resemblance.** Two phrases resemble each other if they share a transcript, if they sound alike,
   or if one was misheard as something that sounds like the other. Words sound alike if at most two
   fifths of a rough phonetic spelling differs, as with "blinds up" and "bed up".
 - **Tests.** A phrase has to be recognized once, or three times in a row if it resembles another or
-  has been misheard. A mishearing that it has had before counts as being recognized.
+  has been misheard. A mishearing that it has had before counts as being recognized, unless it's
+  noise.
 - **Status.** An action is `testing`, `passed`, `confused` (it shares a transcript with another) or
-  `unreliable` (its test had three silences or new mishearings). The last two aren't prompted. Replace
-  a confused phrase, and replace or retest an unreliable one.
-- **The list.** A command's `triggers` are its phrase and the mishearings that came more than once.
-  It `needs_confirmation` if its cost is 8 or more, or is 4 or more and it resembles another.
+  `unreliable` (its test had three misses: silence, noise or a new mishearing). The last two aren't
+  prompted. Replace a confused phrase, and replace or retest an unreliable one.
+- **The list.** A command's `triggers` are its phrase and the mishearings that came more than once,
+  apart from noise. It `needs_confirmation` if its cost is 8 or more, or is 4 or more and it
+  resembles another.
+- **Uses.** Words that trigger no approved command are `ignored`. A trigger is `run`, or is `asking`
+  for each of these reasons that applies. No other edit since the approval matters.
+  - `costly`: the command needs confirmation, or its action now costs 8 or more.
+  - `confused`: the words are recorded as a mishearing of another approved command's phrase.
+  - `mistaken`: since approving, he has corrected a use with those words, or called it noise.
+  - `sitting`: a sitting is open, so he may be reading a prompt.
+- **Questions.** His yes makes an asking use `run`. His no, a correction or a call of noise makes it
+  `declined`. It's `lapsed` after 60 seconds, or once a later use triggers any command.
+- **Corrections.** The words become one mishearing of the approved phrase that he meant, so the
+  installer can then see them. If they're new for a phrase in use, three hearings become due for it
+  and for any that they could be taken for, with no miss. A phrase with 10 different mishearings
+  takes no new one this way.
+- **Noise.** If the words are the command's own phrase, they only become `mistaken`. Otherwise three
+  hearings become due for that phrase too, and the words are noise for good: as any phrase's
+  mishearing, they're no draft's trigger, and in a sitting they're a miss with the outcome `noise`.
 
 ## What's proved, and what's tested
 
@@ -87,9 +132,10 @@ The numbers are those of the rules in NOTES.md. "No route" covers routes that ar
 Proved:
 1. **One meaning.** No transcript triggers two commands in a list, and there's no draft while any
    recorded transcript could mean two of its phrases. A command's triggers are exactly its phrase
-   and the mishearings that came more than once, apart from silence. No route forgets a mishearing
-   while its fitting exists, saves an answer without its mishearing, or records one that no answer
-   gave. Every pair of approved commands that comes to share a transcript is shown beside the list.
+   and the mishearings that came more than once, apart from silence and noise. No route forgets a
+   mishearing, or that it's noise, while its fitting exists. None saves an answer without its
+   mishearing, or records one that no answer or correction gave. Every pair of approved commands
+   that comes to share a transcript is shown beside the list.
 2. **Retesting.** When an action gains, changes or loses its phrase, every other phrase that
    resembles the old or the new one starts its test again, and the others are left alone. This is
    proved of each edit of the actions, and not of what a route then saves.
@@ -109,6 +155,16 @@ Proved:
 6. **Privacy.** No route lets anyone but the speaker change a sitting, or anyone but him and his
    installer change the actions, or read those, the sitting or the approved list. The access check
    lets both of them in, and refuses an outsider just as if there were no fittings at all.
+   No route lets anyone but the speaker change the uses, and the one function that hands them to a
+   route refuses everyone else.
+7. **Running the home.** No route saves a use as `run` unless its words trigger that action in the
+   approved list, and either none of the four reasons applied when it was heard, or it was asking
+   and he sent a yes for it within 60 seconds. Only a use that's asking ever changes its state, so
+   none comes to run twice. No route forgets that a trigger is `mistaken` until he next approves. A
+   reply says `run` only of a use that is. It's up to the client to act once on each `id`.
+8. **Daily use does no harm.** No change that makes, answers or corrects a use also changes the
+   approved list, an action's phrase or a test's misses, or lowers what a test has due. A new
+   approval leaves no use behind.
 
 The proofs trust the library's sign-in and store, and say nothing of timing. They take it as given
 which words are the same and which sound alike. They end at the values that a reply is made from.
@@ -118,11 +174,16 @@ Only tested:
   that a confused or unreliable one isn't prompted, and the order of prompts and replacements.
 - That the routes accept valid requests, pass on an action's cost and phrases, and send the replies
   that were made.
+- That a correction or a call of noise is saved with what it taught, and when each is refused. Which
+  tests they reopen is proved of the edit, as is that a later command makes a question lapse, but
+  not of what a route then saves.
+- The order of uses and of their reasons, and that the latest 100 are kept. Random days of use are
+  checked against a plain diary.
 - That no route tells a stranger that a fitting exists, or a dismissed installer what has happened
   since, and that such an installer's retry is refused. No proof stops a new route from showing a
   fitting's own name and people, or whether it has a sitting or a list.
 - Races, crashes and retries, in simulation. A script takes 100 actions with 900 long mishearings
-  through the built server.
+  through the built server, and then uses every command.
 
 The limits on sizes, which NOTES.md lists, are checked at run time. The rules in src/state.stet are
 checked at every change as well as proved, except that the approved list is the draft, which is only
