@@ -88,15 +88,29 @@ const noises: List<Text> = ["", "bet up", "hello", "van"]
 type Slot = Int where 0 <= it < 3
 type PhraseAt = Int where 0 <= it < 6
 type TranscriptAt = Int where 0 <= it < 10
-type Step = put(Slot, PhraseAt) | remove(Slot) | retest(Slot) | hear_right | hear(TranscriptAt)
 
-// `streaks` counts each phrase's good hearings since its last miss, or since a phrase that sounds
-// like it came or went.
-data Diary { answers: List<(Text, Text)> = [], streaks: Map<Text, Int> = Map() }
+type Step =
+  | put(Slot, PhraseAt)
+  | remove(Slot)
+  | retest(Slot)
+  | hear_right
+  | hear(TranscriptAt)
+  | correct(Slot, TranscriptAt)
+  | call_noise(Slot, TranscriptAt)
+
+// `streaks` counts each phrase's good hearings since its last miss or mistake at home, or since a
+// phrase that sounds like it came or went.
+data Diary {
+  answers: List<(Text, Text)> = [],
+  streaks: Map<Text, Int> = Map(),
+  called_noise: Set<Text> = Set(),
+}
 
 fn Diary.note_answer(edit self, said: Str, heard: Str) {
   is_good = heard == said
-    or (heard != "" and @answers.any(answer => answer.0 == said and answer.1 == heard))
+    or (heard != ""
+      and not @called_noise.has(heard)
+      and @answers.any(answer => answer.0 == said and answer.1 == heard))
   @streaks[said] = if is_good { (@streaks.get(said) else 0) + 1 } else { 0 }
   @answers.push((said, heard))
 }
@@ -127,6 +141,22 @@ fn speak(edit home: Vocabulary, edit diary: Diary, heard: Text?) -> Bool {
   true
 }
 
+// He says that the words at `at` were a mishearing of an action's phrase, or that they were noise.
+fn report(edit home: Vocabulary, edit diary: Diary, slot: Slot, at: TranscriptAt, is_noise: Bool) {
+  (said, heard) = (home.action("a{slot}").phrase.text, (phrases + noises)[at])
+  if heard == "" or heard == said { return }
+
+  is_new = not diary.answers.has((said, heard))
+  if is_noise or is_new { diary.streaks[said] = 0 }
+  if is_noise {
+    home.call_noise(Words(said), Words(heard))
+    diary.called_noise.add(heard)
+  } else {
+    home.correct(Words(said), Words(heard))
+    diary.answers.push((said, heard))
+  }
+}
+
 fn take_step(edit home: Vocabulary, edit diary: Diary, step: Step) {
   match step {
     :put(slot, at) => home.put_action("a{slot}", 5, [Words(phrases[at])])
@@ -134,6 +164,8 @@ fn take_step(edit home: Vocabulary, edit diary: Diary, step: Step) {
     :retest(slot) => home.retest("a{slot}")
     :hear_right => _ = speak(edit home, edit diary, none)
     :hear(at) => _ = speak(edit home, edit diary, (phrases + noises)[at])
+    :correct(slot, at) => report(edit home, edit diary, slot, at, is_noise: false)
+    :call_noise(slot, at) => report(edit home, edit diary, slot, at, is_noise: true)
   }
 }
 
@@ -146,6 +178,11 @@ fn check_list(list: CommandList, diary: Diary) {
     expect sources.size <= 1
     for command in list.commands {
       if command.triggers.has(Words(transcript)) { expect sources == [command] }
+
+      said = command.phrase.text
+      recurs = diary.answers.count(answer => answer == (said, transcript)) > 1
+      expect command.triggers.has(Words(transcript))
+        == (transcript == said or (recurs and not diary.called_noise.has(transcript)))
     }
   }
 
