@@ -160,7 +160,13 @@ test "whatever happens at home, each use stands as the diary says" (steps: List<
     check_uses(log, diary, world)
     for name, action in world.home.actions {
       was = before.actions[name].test
-      expect action.test.repeats_due >= was.repeats_due and action.test.misses == was.misses
+      expect action.test.repeats_due >= was.repeats_due
+
+      // Removing an action isn't daily use, and starts again the tests of those that resemble it.
+      is_restarted = step is :remove(at)
+        and before.actions.get(names[at]) is some(removed)
+        and before.mishearings.resemble(removed.phrase, action.phrase)
+      expect action.test.misses == if is_restarted { 0 } else { was.misses }
     }
   }
 }
