@@ -1,11 +1,10 @@
 # Notes
 
 ## Open questions
-- **Should a correction that isn't recorded reopen any test?** A phrase with 10 different
-  mishearings records no new one from a correction. We move no test then, since every repeat would
-  look new and reopen them again. The words still ask, for `mistaken`, if they're a trigger.
-- **Should an action that was raised to a cost of 8, and then removed, still ask?** It has no cost
-  now, so it only asks for `costly` if its approved command needs confirmation.
+- **Should `never` let an action that costs 8 or more run unasked?** The ticket makes no exception
+  for one, but it doesn't lift rule 5 either, so we keep the rule. The choice is taken and shown, but
+  while the action costs 8 or more, its draft command needs confirmation and its approved one asks,
+  for `costly`. To stop that, he lowers the cost and approves again.
 
 ## Rules that must always hold
 1. Nothing that the recognizer has been recorded as hearing can mean two actions in my list.
@@ -19,6 +18,8 @@
 7. My home is told to run an action only for a trigger in the list that I approved, once for each
    use, and never without my yes when there's a reason to ask.
 8. Daily use never changes my approved list, or takes a hearing off what a test has due.
+9. Choosing how an action asks moves no test, and changes nothing at home until I approve it.
+10. A command that I approved as `always` never runs without my yes.
 
 ## Other rules
 - If one transcript was ever recorded for two of the phrases in use, or for one and is the other's
@@ -67,3 +68,9 @@
   phrase, three hearings also become due for any other that they could be taken for.
 - A retry gets its first reply for a day, even if that use has since changed or been forgotten.
   After a day it's a new request.
+- A correction that isn't recorded, because its phrase has 10 different mishearings, moves no test.
+  The words still ask, for `mistaken`, if they're a trigger.
+- A removed action has no cost, even if it had been raised to 8. It only asks for `costly` if its
+  approved command needs confirmation.
+- An action's `ask` lasts through any edit, even one that replaces all its phrases, and through a
+  switch or a retest. A new action has `auto`, as does one that's removed and added again.
