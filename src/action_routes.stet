@@ -7,7 +7,7 @@ import server/private_rows { Private }
 import server/verbs { Verbs }
 import ./access
 import ./state { database }
-import ./vocabulary { ActionName, Cost, Status, Vocabulary }
+import ./vocabulary { ActionName, Ask, Cost, Status, Vocabulary }
 import ./words { Words }
 
 pub fn add_routes(edit router: http.Router<Text>) {
@@ -16,6 +16,7 @@ pub fn add_routes(edit router: http.Router<Text>) {
   router.write("PUT /fittings/:id/actions/:name", put)
   router.write("DELETE /fittings/:id/actions/:name", remove)
   router.write("PUT /fittings/:id/actions/:name/phrase", choose_phrase)
+  router.write("PUT /fittings/:id/actions/:name/asking", choose_asking)
   router.write("POST /fittings/:id/actions/:name/retest", retest)
 }
 
@@ -24,6 +25,7 @@ data ActionReply is Json {
   cost: Int,
   phrases: List<Text>,
   phrase: Text,
+  ask: Ask,
   status: Status,
   repeats_due: Int,
 }
@@ -35,6 +37,7 @@ fn reply_for(home: Vocabulary, name: Str) -> ActionReply {
     cost: action.cost,
     phrases: action.candidates.map(candidate => candidate.text),
     phrase: action.phrase.text,
+    ask: action.ask,
     status: home.status(name),
     repeats_due: action.test.repeats_due,
   }
@@ -118,6 +121,21 @@ fn choose_phrase(
 ) -> Response {
   change(caller, request, id, home => {
     home.choose_phrase(name, Words(choice.phrase))
+    http.json_of(200, reply_for(home, name))
+  })
+}
+
+data Asking is Json { ask: Ask }
+
+fn choose_asking(
+  caller: SignedIn<Text>,
+  request: Request,
+  id: Str,
+  name: Str,
+  given: Asking,
+) -> Response {
+  change(caller, request, id, home => {
+    home.choose_asking(name, given.ask)
     http.json_of(200, reply_for(home, name))
   })
 }

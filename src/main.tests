@@ -149,6 +149,88 @@ test "an action that makes no sense is refused" with scenarios {
   })
 }
 
+fn set_ask(client: TestClient, fitting: Str, name: Str, ask: Str) -> Reply {
+  client.put("{fitting}/actions/{name}/asking", json.object().put("ask", ask).finish())
+}
+
+test "either of them chooses how an action asks, and nothing else about it changes" with scenarios {
+  with_server(() => {
+    (sam, ida, fitting) = set_up_home()
+    first = sam.get("{fitting}/actions").json_at("actions.0")
+    for (client, ask) in [(sam, "always"), (ida, "never"), (sam, "auto")] {
+      reply = set_ask(client, fitting, "bed", ask)
+      expect reply.status() == 200 and reply.text_at("ask") == ask
+      expect reply.body == first.replace("auto", ask)
+      listed = sam.get("{fitting}/actions")
+      expect listed.json_at("actions.0") == reply.body and listed.text_at("actions.1.ask") == "auto"
+    }
+  })
+}
+
+test "a way of asking that makes no sense is refused" with scenarios {
+  with_server(() => {
+    (_, ida, fitting) = set_up_home()
+    _ = set_ask(ida, fitting, "bed", "always")
+    for value in [`"sometimes"`, `"Never"`, `""`, `null`, `false`, `2`, `{"never":[]}`] {
+      expect ida.put("{fitting}/actions/bed/asking", `{"ask":` + value + `}`).status() == 400
+    }
+
+    expect ida.put("{fitting}/actions/bed/asking", `{}`).status() == 400
+    expect set_ask(ida, fitting, "fan", "never").status() == 404
+    expect ida.get("{fitting}/actions/bed").text_at("ask") == "always"
+  })
+}
+
+test "the choice of how to ask lasts until its action is removed" with scenarios {
+  with_server(() => {
+    (_, ida, fitting) = set_up_home()
+    ask = each("always", "never")
+    _ = set_ask(ida, fitting, "bed", ask)
+    edits = [
+      put_action(ida, fitting, "bed", 9, ["bed up", "sit me upright"]),
+      choose(ida, fitting, "bed", "sit me upright"),
+      put_action(ida, fitting, "bed", 2, ["lift my pillow"]),
+      ida.post("{fitting}/actions/bed/retest", ""),
+    ]
+    expect edits.all(reply => reply.text_at("ask") == ask)
+
+    kill()
+    start([])
+    expect ida.get("{fitting}/actions/bed").text_at("ask") == ask
+    _ = ida.delete("{fitting}/actions/bed")
+    expect put_action(ida, fitting, "bed", 2, ["lift my pillow"]).text_at("ask") == "auto"
+  })
+}
+
+test "a choice of how to ask isn't lost to an edit that races it" with scenarios {
+  with_server(() => {
+    (sam, ida, fitting) = set_up_home()
+    statuses = simulate(only: [], () => tasks.map_index(2, turn => {
+      if turn == 0 { return set_ask(sam, fitting, "bed", "always").status() }
+      put_action(ida, fitting, "bed", 6, ["lift my pillow"]).status()
+    }))
+
+    expect statuses == [200, 200]
+    bed = sam.get("{fitting}/actions/bed")
+    expect bed.text_at("ask") == "always" and bed.text_at("phrase") == "lift my pillow"
+  })
+}
+
+test "a retry of a choice doesn't undo a later one, and is refused once its caller is dismissed"
+    with scenarios {
+  with_server(() => {
+    (sam, ida, fitting) = set_up_home()
+    keyed = ida.with_header("idempotency-key", "asking")
+    first = set_ask(keyed, fitting, "bed", "never")
+    _ = set_ask(sam, fitting, "bed", "always")
+    expect set_ask(keyed, fitting, "bed", "never").body == first.body
+    expect sam.get("{fitting}/actions/bed").text_at("ask") == "always"
+
+    _ = sam.delete("{fitting}/installer")
+    expect set_ask(keyed, fitting, "bed", "never").status() == 404
+  })
+}
+
 fn start_sitting(client: TestClient, fitting: Str, max_prompts: Int) -> Reply {
   client.post("{fitting}/sitting", json.object().put("max_prompts", max_prompts).finish())
 }
@@ -374,6 +456,7 @@ test "a dismissed installer gets 404 from every route, even with a valid request
       ida.get("{fitting}/approval"),
       put_action(ida, fitting, "fan", 1, ["fan on"]),
       choose(ida, fitting, "bed", "sit me upright"),
+      set_ask(ida, fitting, "bed", "never"),
       ida.post("{fitting}/actions/bed/retest", ""),
       ida.delete("{fitting}/actions/bed"),
       start_sitting(ida, fitting, 5),
@@ -879,6 +962,7 @@ fn set_up_customer(name: Str) -> Customer {
   _ = hire(speaker, fitting, installer.name)
   _ = put_action(installer, fitting, "bed", 6, ["{name} bed up", "{name} sit me upright"])
   _ = choose(installer, fitting, "bed", "{name} sit me upright")
+  _ = set_ask(installer, fitting, "bed", "always")
   _ = put_action(installer, fitting, "help", 9, ["help {name}", "emergency", "nurse"])
   _ = sit(speaker, fitting, 20, said => "{said} now")
   _ = approve(speaker, fitting, speaker.get("{fitting}/draft"))

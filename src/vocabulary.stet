@@ -29,7 +29,10 @@ pub data Test { repeats_due: Size, misses: Size = 0 }
 const quick_test = Test { repeats_due: 1 }
 const full_test = Test { repeats_due: 3 }
 
-pub data Action { cost: Cost, candidates: List<Words>, phrase: Words, test: Test }
+// Whether an action's command should ask for a yes first. With `auto`, the service decides.
+pub type Ask = auto | always | never
+
+pub data Action { cost: Cost, candidates: List<Words>, phrase: Words, test: Test, ask: Ask = :auto }
 
 pub type Vocabulary {
   pub readonly actions: Map<Text, Action> = Map(),
@@ -134,7 +137,7 @@ spec fn spares_others(before: Vocabulary, after: Vocabulary, changed: Str) -> Bo
 pub fn Vocabulary.action(self, name: Str) -> Action { error.found(@actions.get(name)) }
 
 // Adds an action or edits it. It keeps its phrase and its test if that's still a candidate, and
-// otherwise takes the first candidate that it can.
+// otherwise takes the first candidate that it can. Either way, it keeps its `ask`.
 pub fn Vocabulary.put_action(edit self, name: ActionName, cost: Cost, candidates: [Words]) {
   claim spares_others(old self, self, name)
   claim if succeeds {
@@ -158,7 +161,8 @@ pub fn Vocabulary.put_action(edit self, name: ActionName, cost: Cost, candidates
   }
 
   phrase = candidates.first_where(each => @can_use(name, each)) else fail @unusable()
-  @change_phrase(name, Action { cost, candidates, phrase, test: @first_test(name, phrase) })
+  ask = @actions.get(name)?.ask else :auto
+  @change_phrase(name, Action { cost, candidates, phrase, test: @first_test(name, phrase), ask })
 }
 
 pub fn Vocabulary.choose_phrase(edit self, name: Str, phrase: Words) {
@@ -177,6 +181,10 @@ pub fn Vocabulary.choose_phrase(edit self, name: Str, phrase: Words) {
 
   if not @can_use(name, phrase) { fail @unusable() }
   @change_phrase(name, Action { ..action, phrase, test: @first_test(name, phrase) })
+}
+
+pub fn Vocabulary.choose_asking(edit self, name: Str, ask: Ask) {
+  @actions[name] = Action { ..@action(name), ask }
 }
 
 pub fn Vocabulary.remove_action(edit self, name: Str) {
