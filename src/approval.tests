@@ -24,3 +24,15 @@ test "a fingerprint is refused once a cost, a trigger or a confirmation has chan
   expect Approval(home, seen, Moment.epoch()) fails error.Error { code: "list_changed", .. }
   expect Approval(home, show(commands.draft(home)).fingerprint, Moment.epoch()) succeeds
 }
+
+test "a choice of how to ask changes the fingerprint only if it changes a confirmation" {
+  var home = Vocabulary()
+  cost = each(1, 8)
+  home.put_action("bed", cost, [Words("bed up")])
+  home.say("bed up", ["bed up"])
+  seen = show(commands.draft(home)).fingerprint
+
+  ask = each(vocabulary.Ask.all)
+  home.choose_asking("bed", ask)
+  expect (show(commands.draft(home)).fingerprint != seen) == (cost == 1 and ask is :always)
+}

@@ -2,7 +2,7 @@
 import error
 import server/store
 import ./mishearings { Mishearings }
-import ./vocabulary { Cost, Vocabulary }
+import ./vocabulary { Ask, Cost, Vocabulary }
 import ./words { Words }
 
 // `triggers` are the transcripts that should run the action.
@@ -24,10 +24,12 @@ pub type CommandList { pub readonly commands: List<Command> }
 pub CommandList is Equal
 pub CommandList is store.Row
 
-table needs_confirmation(cost: Cost, resembles_another: Bool) -> Bool {
-  8..=10 | _    => true
-  4..=7  | true => true
-  _      | _    => false
+// A costly action has to ask first (rule 5 in NOTES.md), so `never` can't switch that off.
+table needs_confirmation(cost: Cost, ask: Ask, resembles_another: Bool) -> Bool {
+  8..=10 | _       | _    => true
+  _      | :always | _    => true
+  4..=7  | :auto   | true => true
+  _      | _       | _    => false
 }
 
 spec fn should_trigger(mishearings: Mishearings, heard: Words, phrase: Words) -> Bool {
@@ -86,18 +88,24 @@ pub fn draft(home: Vocabulary) -> CommandList {
     }
   }
 
-  // **Costly actions ask first.**
+  // **Costly actions ask first,** whatever was chosen for them.
   claim if succeeds {
     every command in result.commands {
       if command.cost >= 8 { command.needs_confirmation }
     }
   }
 
-  // From a cost of 4, so does one whose phrase resembles another's. No other asks.
+  // Any other asks as was chosen. With `auto`, that's from a cost of 4, if its phrase resembles
+  // another's.
   claim if succeeds {
     every command in result.commands {
       if command.cost < 8 {
-        command.needs_confirmation == (command.cost >= 4 and has_rival(home, command))
+        home.actions.get(command.action) is some(action)
+          and command.needs_confirmation == match action.ask {
+            :always => true
+            :never => false
+            :auto => command.cost >= 4 and has_rival(home, command)
+          }
       }
     }
   }
@@ -117,7 +125,7 @@ pub fn draft(home: Vocabulary) -> CommandList {
       cost: action.cost,
       phrase: action.phrase,
       triggers: triggers(home.mishearings, action.phrase),
-      needs_confirmation: needs_confirmation(action.cost, resembles_another),
+      needs_confirmation: needs_confirmation(action.cost, action.ask, resembles_another),
     }
   })
 

@@ -58,6 +58,22 @@ test "a costly action always asks first, and a middling one does if another rese
   expect close.commands.map(command => command.needs_confirmation) == [cost >= 4, false]
 }
 
+test "the choice of how to ask decides, except that a costly action can't go unasked" {
+  cost = each(1..=10)
+  var home = passed_home([("bed up", cost), (each("blinds up", "open the shades"), 5)])
+  first = draft(home)
+  home.choose_asking("a0", :always)
+  expect draft(home).commands
+    == [Command { ..first.commands[0], needs_confirmation: true }, first.commands[1]]
+
+  home.choose_asking("a0", :never)
+  expect draft(home).commands
+    == [Command { ..first.commands[0], needs_confirmation: cost >= 8 }, first.commands[1]]
+
+  home.choose_asking("a0", :auto)
+  expect draft(home) == first
+}
+
 test "a near miss is enough to make a middling action ask first" {
   var home = passed_home([("bed up", 5), ("open the shades", 1)])
   home.say("open the shades", ["bet up"])

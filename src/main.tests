@@ -816,6 +816,87 @@ test "a use is corrected or called noise once, and an ignored one isn't noise" w
   })
 }
 
+test "the home follows a choice of how to ask only once he approves it" with scenarios {
+  with_server(() => {
+    (sam, ida, fitting) = set_up_approved_home()
+    for (ask, before, after) in [
+      ("always", "run", "asking costly"),
+      ("never", "asking costly", "run"),
+    ] {
+      _ = says(sam, fitting, "bed up")
+      (approval, uses) = (sam.get("{fitting}/approval"), sam.get("{fitting}/uses"))
+      _ = set_ask(ida, fitting, "nurse", ask)
+      expect sam.get("{fitting}/approval").body == approval.body
+      expect sam.get("{fitting}/uses").body == uses.body
+      for heard in ["call nurse", "nurse"] { expect verdict(says(sam, fitting, heard)) == before }
+
+      approve_draft(sam, fitting)
+      for heard in ["call nurse", "nurse"] { expect verdict(says(sam, fitting, heard)) == after }
+    }
+  })
+}
+
+test "an action that costs 8 or more asks first, even if it's set to never" with scenarios {
+  with_server(() => {
+    (sam, ida, fitting) = set_up_tested_home()
+    for name in ["bed-up", "nurse"] {
+      expect set_ask(sam, fitting, name, "never").text_at("ask") == "never"
+    }
+
+    approve_draft(sam, fitting)
+    expect verdict(says(sam, fitting, "bed up")) == "asking costly"
+    expect verdict(says(sam, fitting, "call nurse")) == "run"
+
+    // A higher cost counts at once, and a lower one waits for his approval.
+    _ = put_action(ida, fitting, "nurse", 8, ["call nurse"])
+    _ = put_action(ida, fitting, "bed-up", 7, ["bed up"])
+    for heard in ["bed up", "call nurse"] {
+      expect verdict(says(sam, fitting, heard)) == "asking costly"
+    }
+
+    approve_draft(sam, fitting)
+    expect verdict(says(sam, fitting, "bed up")) == "run"
+    expect verdict(says(sam, fitting, "call nurse")) == "asking costly"
+  })
+}
+
+test "a command that's set to never still asks if it's confused or mistaken, or in a sitting"
+    with scenarios {
+  with_server(() => {
+    (sam, _, fitting) = set_up_tested_home()
+    _ = set_ask(sam, fitting, "lights-on", "never")
+    approve_draft(sam, fitting)
+    expect verdict(correct(sam, fitting, says(sam, fitting, "lights on"), "lights-off")) == "run"
+    expect verdict(says(sam, fitting, "lights on")) == "asking confused mistaken"
+
+    _ = sam.post("{fitting}/actions/nurse/retest", "")
+    _ = start_sitting(sam, fitting, 1)
+    expect verdict(says(sam, fitting, "lights on")) == "asking confused mistaken sitting"
+  })
+}
+
+test "a choice of never that races his approval of always doesn't let the command run"
+    with scenarios {
+  set_time_limit(120s)
+  with_server(() => {
+    (sam, ida, fitting) = set_up_tested_home()
+    _ = set_ask(sam, fitting, "lights-on", "always")
+    draft = sam.get("{fitting}/draft")
+    replies = simulate(only: [], () => tasks.map_index(2, turn => {
+      if turn == 0 { return approve(sam, fitting, draft) }
+      set_ask(ida, fitting, "lights-on", "never")
+    }))
+
+    expect replies[1].status() == 200
+    use = says(sam, fitting, "lights on")
+    if replies[0].status() == 200 {
+      expect verdict(use) == "asking costly"
+    } else {
+      expect is_refused(replies[0], "list_changed") and is_refused(use, "not_approved")
+    }
+  })
+}
+
 // The next functions follow one fitting through daily use, and each starts where the last ended.
 fn approve_first_list(sam: TestClient, ida: TestClient, fitting: Str) {
   expect is_refused(says(sam, fitting, "lights on"), "not_approved")
