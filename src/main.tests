@@ -1021,17 +1021,118 @@ fn approve_second_list(sam: TestClient, fitting: Str) {
   expect verdict(bed) == "asking costly" and bed.text_at("action") == "bed-up"
 }
 
+fn live_with_first_list() -> (TestClient, TestClient, Text) {
+  (sam, ida, fitting) = set_up_tested_home()
+  approve_first_list(sam, ida, fitting)
+  give_commands(sam, fitting)
+  leave_questions(sam, fitting)
+  confuse_the_lights(sam, fitting)
+  blame_the_television(sam, fitting)
+  teach_a_mishearing(sam, fitting)
+  fit_again(sam, ida, fitting)
+  approve_second_list(sam, fitting)
+  (sam, ida, fitting)
+}
+
 test "the mistakes of one list's daily use are mended in the next" with scenarios {
+  with_server(() => { _ = live_with_first_list() })
+}
+
+// One field of each listed action.
+fn of_each_action(client: TestClient, fitting: Str, field: Str) -> List<Text> {
+  listed = client.get("{fitting}/actions")
+  List.filled_by(listed.int_at("actions.size"), at => listed.text_at("actions.{at}.{field}"))
+}
+
+// The next functions go on with that fitting, as they choose how its actions ask.
+fn choose_always(sam: TestClient, ida: TestClient, fitting: Str) {
+  approval = sam.get("{fitting}/approval")
+  expect of_each_action(ida, fitting, "ask") == ["auto", "auto", "auto", "auto"]
+  lights = set_ask(ida, fitting, "lights-on", "always")
+  expect lights.status() == 200
+  expect lights.text_at("ask") == "always" and lights.text_at("status") == "passed"
+  expect set_ask(ida, fitting, "lights-on", "sometimes").status() == 400
+  expect set_ask(ida, fitting, "fan", "always").status() == 404
+  expect set_ask(log_in("bo"), fitting, "lights-on", "always").status() == 404
+
+  draft = sam.get("{fitting}/draft")
+  expect draft.text_at("commands.1.action") == "lights-on"
+  expect draft.json_at("commands.1.needs_confirmation") == "true"
+  expect draft.text_at("fingerprint") != approval.text_at("fingerprint")
+  expect sam.get("{fitting}/approval").body == approval.body
+  expect verdict(says(sam, fitting, "lights on")) == "run"
+}
+
+fn approve_always(sam: TestClient, ida: TestClient, fitting: Str) {
+  approval = sam.get("{fitting}/approval")
+  _ = set_ask(ida, fitting, "lights-on", "auto")
+  expect sam.get("{fitting}/draft").text_at("fingerprint") == approval.text_at("fingerprint")
+  _ = set_ask(ida, fitting, "lights-on", "always")
+  expect is_refused(approve(sam, fitting, approval), "list_changed")
+  approve_draft(sam, fitting)
+
+  lights = says(sam, fitting, "Lights on")
+  expect verdict(lights) == "asking costly"
+  expect confirm(sam, fitting, lights, true).text_at("state") == "run"
+}
+
+const heat_phrases: List<Text> = ["heat up", "make it warmer"]
+
+fn approve_never(sam: TestClient, ida: TestClient, fitting: Str) {
+  _ = put_action(ida, fitting, "heat-up", 5, heat_phrases)
+  expect ida.get("{fitting}/actions/heat-up").json_at("resembles") == `["bed-up"]`
+  _ = sit(sam, fitting, 30, said => said)
+  draft = sam.get("{fitting}/draft")
+  expect draft.text_at("commands.4.action") == "heat-up"
+  expect draft.json_at("commands.4.needs_confirmation") == "true"
+
+  expect set_ask(sam, fitting, "heat-up", "never").status() == 200
+  expect of_each_action(sam, fitting, "status").count(status => status == "passed") == 5
+  expect sam.get("{fitting}/draft").json_at("commands.4.needs_confirmation") == "false"
+  approve_draft(sam, fitting)
+  expect verdict(says(sam, fitting, "heat up")) == "run"
+}
+
+fn ask_despite_never(sam: TestClient, ida: TestClient, fitting: Str) {
+  _ = ida.post("{fitting}/actions/nurse/retest", "")
+  var reply = start_sitting(sam, fitting, 5)
+  expect verdict(says(sam, fitting, "Heat up")) == "asking sitting"
+  for _ in 0..3 {
+    reply = answer(sam, fitting, reply, reply.text_at("prompt.phrase"))
+  }
+
+  expect reply.text_at("ended") == "nothing_to_test"
+
+  heat = says(sam, fitting, "Heat up")
+  expect verdict(heat) == "run" and call_noise(sam, fitting, heat).status() == 200
+  expect verdict(says(sam, fitting, "Heat up")) == "asking mistaken"
+}
+
+fn edit_the_heating(ida: TestClient, fitting: Str) {
+  expect put_action(ida, fitting, "heat-up", 6, heat_phrases).status() == 200
+  expect choose(ida, fitting, "heat-up", "make it warmer").status() == 200
+  expect ida.post("{fitting}/actions/heat-up/retest", "").status() == 200
+  kill()
+  start([])
+  expect of_each_action(ida, fitting, "ask") == ["auto", "always", "auto", "auto", "never"]
+  expect ida.get("{fitting}/actions/heat-up").text_at("ask") == "never"
+}
+
+fn add_the_lights_again(sam: TestClient, ida: TestClient, fitting: Str) {
+  expect ida.delete("{fitting}/actions/lights-on").status() == 204
+  expect put_action(ida, fitting, "lights-on", 1, ["lights on"]).text_at("ask") == "auto"
+  expect verdict(says(sam, fitting, "Lights on")) == "asking costly"
+}
+
+test "each action asks as they chose, from when he approves it" with scenarios {
   with_server(() => {
-    (sam, ida, fitting) = set_up_tested_home()
-    approve_first_list(sam, ida, fitting)
-    give_commands(sam, fitting)
-    leave_questions(sam, fitting)
-    confuse_the_lights(sam, fitting)
-    blame_the_television(sam, fitting)
-    teach_a_mishearing(sam, fitting)
-    fit_again(sam, ida, fitting)
-    approve_second_list(sam, fitting)
+    (sam, ida, fitting) = live_with_first_list()
+    choose_always(sam, ida, fitting)
+    approve_always(sam, ida, fitting)
+    approve_never(sam, ida, fitting)
+    ask_despite_never(sam, ida, fitting)
+    edit_the_heating(ida, fitting)
+    add_the_lights_again(sam, ida, fitting)
   })
 }
 
