@@ -109,17 +109,20 @@ type Step =
   | put(Slot, PhraseAt)
   | remove(Slot)
   | retest(Slot)
+  | set_ask(Slot, Ask)
   | hear_right
   | hear(TranscriptAt)
   | correct(Slot, TranscriptAt)
   | call_noise(Slot, TranscriptAt)
 
 // `streaks` counts each phrase's good hearings since its last miss or mistake at home, or since a
-// phrase that sounds like it came or went.
+// phrase that sounds like it came or went. `asks` has what was last chosen for each action since it
+// was added.
 data Diary {
   answers: List<(Text, Text)> = [],
   streaks: Map<Text, Int> = Map(),
   called_noise: Set<Text> = Set(),
+  asks: Map<Text, Ask> = Map(),
 }
 
 fn Diary.note_answer(edit self, said: Str, heard: Str) {
@@ -176,8 +179,15 @@ fn report(edit home: Vocabulary, edit diary: Diary, slot: Slot, at: TranscriptAt
 fn take_step(edit home: Vocabulary, edit diary: Diary, step: Step) {
   match step {
     :put(slot, at) => home.put_action("a{slot}", 5, [Words(phrases[at])])
-    :remove(slot) => home.remove_action("a{slot}")
+    :remove(slot) => {
+      home.remove_action("a{slot}")
+      _ = diary.asks.swap_remove("a{slot}")
+    }
     :retest(slot) => home.retest("a{slot}")
+    :set_ask(slot, ask) => {
+      home.choose_asking("a{slot}", ask)
+      diary.asks["a{slot}"] = ask
+    }
     :hear_right => _ = speak(edit home, edit diary, none)
     :hear(at) => _ = speak(edit home, edit diary, (phrases + noises)[at])
     :correct(slot, at) => report(edit home, edit diary, slot, at, is_noise: false)
@@ -208,7 +218,11 @@ fn check_list(list: CommandList, diary: Diary) {
       list.commands.any(other => other != command and sound_alike(said, other.phrase.text))
     was_misheard = diary.answers.any(answer => answer.0 == said and answer.1 != said)
     expect (diary.streaks.get(said) else 0) >= if has_rival or was_misheard { 3 } else { 1 }
-    if has_rival { expect command.needs_confirmation }
+    match diary.asks.get(command.action) else :auto {
+      :always => expect command.needs_confirmation
+      :never => expect not command.needs_confirmation
+      :auto => if has_rival { expect command.needs_confirmation }
+    }
   }
 }
 
@@ -221,6 +235,7 @@ test "whatever happens in a fitting, its list is tested and unambiguous" (steps:
     }
 
     diary.note_change(before, home)
+    expect home.actions.all((name, action) => action.ask == (diary.asks.get(name) else :auto))
     check_list(draft(home) catch error.Error { status: 409, .. } { continue }, diary)
   }
 

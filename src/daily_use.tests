@@ -15,6 +15,7 @@ type Step =
   | call_noise(UsesAgo)
   | wait_half_a_minute
   | set_cost(ActionAt, Bool)
+  | set_ask(ActionAt, vocabulary.Ask)
   | remove(ActionAt)
   | open_or_end_sitting
 
@@ -124,6 +125,10 @@ fn take_step(edit log: UseLog, edit diary: Diary, edit world: Situation, step: S
     :set_cost(at, is_high) => if world.home.actions.has(names[at]) {
       world.home.put_action(names[at], if is_high { 8 } else { 7 }, [Words(phrases[at])])
       if is_high { diary.raised.add(names[at]) } else { diary.raised.swap_remove(names[at]) }
+    }
+    // He never approves the choice, so the diary takes no note of it.
+    :set_ask(at, ask) => if world.home.actions.has(names[at]) {
+      world.home.choose_asking(names[at], ask)
     }
     :remove(at) => if world.home.actions.has(names[at]) {
       world.home.remove_action(names[at])

@@ -11,7 +11,7 @@ data Login is Json { name: Text, password: Text }
 data Joined is Json { token: Text }
 data Created is Json { id: Text }
 data NewAction is Json { cost: Int, phrases: List<Text> }
-data Action is Json { name: Text, status: Text }
+data Action is Json { name: Text, ask: Text, status: Text }
 data Actions is Json { actions: List<Action> }
 data Prompt is Json { id: Text, action: Text, phrase: Text }
 data Sitting is Json { prompt: Prompt? }
@@ -55,6 +55,15 @@ fn sit(api: web.Client, id: Str, edit rng: random.Rng, edit misheard: Map<Text, 
       answer = json.encode(Answer { prompt: prompt.id, heard })
       sitting = api.post_json<Sitting>("/fittings/{id}/sitting/answers", answer)
     }
+  }
+}
+
+// Has the even-numbered actions always ask, and the others never.
+fn choose_every_ask(api: web.Client, id: Str) {
+  for number in 0..action_count {
+    body = json.object().put("ask", if number % 2 == 0 { "always" } else { "never" }).finish()
+    request = web.Request { method: "PUT", body: :json(body) }
+    _ = api.request("/fittings/{id}/actions/a{number}/asking", request)
   }
 }
 
@@ -105,9 +114,15 @@ fn main() {
     }
   }
 
-  _ = api.get_json<Action>("/fittings/{id}/actions/a0")
+  choose_every_ask(api, id)
+  first = api.get_json<Action>("/fittings/{id}/actions/a0")
+  if first.ask != "always" { panic("the choice of how to ask is lost") }
   draft = api.get_json<Commands>("/fittings/{id}/draft")
   if draft.commands.size != action_count { panic("the draft lacks an action") }
+  for number, command in draft.commands {
+    if command.needs_confirmation != (number % 2 == 0) { panic("the draft ignores a choice") }
+  }
+
   seen = json.object().put("fingerprint", draft.fingerprint).finish()
   _ = api.post_json<Commands>("/fittings/{id}/approval", seen)
   _ = api.request("/fittings/{id}/actions/a0", web.Request { method: "DELETE" })
