@@ -134,6 +134,8 @@ fn choose_asking(
   name: Str,
   given: Asking,
 ) -> Response {
+  claim before Vocabulary.choose_asking(_, action, ask) { action == name and ask == given.ask }
+
   change(caller, request, id, home => {
     home.choose_asking(name, given.ask)
     http.json_of(200, reply_for(home, name))

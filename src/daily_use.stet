@@ -129,6 +129,45 @@ fn UseLog.judge(self, heard: Words, situation: Situation) -> Use {
   Use { heard, heard_at: situation.now, action: command.action, state, reasons }
 }
 
+// **Not until he approves.** How the actions are set to ask now makes no difference to a use.
+pub proof fn ignores_unapproved_asks(
+  log: UseLog,
+  heard: Words,
+  situation: Situation,
+  chosen: Vocabulary,
+) {
+  require vocabulary.keeps_all_but_asks(situation.home, chosen)
+  claim log.judge(heard, Situation { ..situation, home: chosen }) == log.judge(heard, situation)
+
+  later = Situation { ..situation, home: chosen }
+  prove every phrase: Words {
+    chosen.mishearings.times(phrase, heard) == situation.home.mishearings.times(phrase, heard)
+  }
+
+  if triggered(situation.approved, heard) is some(command) {
+    prove every reason: Reason {
+      log.applies(reason, command, heard, later) == log.applies(reason, command, heard, situation)
+    }
+  }
+}
+
+// **Always means always.** If an action had `always` in the draft that he approved, it asks,
+// whatever has happened to it since.
+pub proof fn asks_if_approved_as_always(
+  log: UseLog,
+  heard: Words,
+  situation: Situation,
+  drafted: Vocabulary,
+) {
+  require commands.draft(drafted) returns list and list == situation.approved
+  claim {
+    use = log.judge(heard, situation)
+    if use.action is some(name) and drafted.actions.get(name)?.ask is some(:always) {
+      use.state is :asking and use.reasons.has(:costly)
+    }
+  }
+}
+
 fn UseLog.applies(
   self,
   reason: Reason,

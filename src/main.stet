@@ -21,12 +21,14 @@ import ./sitting
 import ./sitting_routes
 import ./state { database }
 import ./use_routes
+import ./vocabulary
 
 // A fitting's private rows can only be read for someone who takes part in it, or to check a change.
 claim never uses private_rows.read_as except [access.participant, state.State.rules]
 claim never uses access.participant except [access.viewer, access.editor]
 
 // Each of these comes only from the request that's meant for it.
+claim never uses vocabulary.Vocabulary.choose_asking except [action_routes.choose_asking]
 claim never uses sitting.Sitting.start except [sitting_routes.start]
 claim never uses sitting.Sitting.answer except [sitting_routes.answer]
 claim never uses sitting.Sitting.stop except [sitting_routes.stop]

@@ -265,6 +265,19 @@ pub State is saved_state.Stored {
     kept_spares_tests = tx.keeps_rule("daily use takes no hearing off a test", spares_tests)
     proved require kept_spares_tests
 
+    only_chooses = vocabularies.all_changes(before.vocabularies, (id, was, now) => {
+      earlier = contents(id, was) else return true
+      later = contents(id, now) else return true
+      vocabulary.keeps_asks(earlier, later)
+        or (vocabulary.keeps_all_but_asks(earlier, later)
+          and contents(id, sittings.get(id)) == contents(id, before.sittings.get(id))
+          and contents(id, approvals.get(id)) == contents(id, before.approvals.get(id))
+          and contents(id, use_logs.get(id)) == contents(id, before.use_logs.get(id)))
+    })
+
+    kept_only_chooses = tx.keeps_rule("choosing how to ask changes nothing else", only_chooses)
+    proved require kept_only_chooses
+
     // **The approved list is the draft of that moment.** This is only proved. To check it as well
     // would double the time of an approval.
     if not tx.skips_proof {

@@ -353,6 +353,34 @@ test "daily use takes no hearing off a test" {
   expect broken == "daily use takes no hearing off a test"
 }
 
+fn State.choose_always(edit self) {
+  var home = @home()
+  home.choose_asking("fan", :always)
+  @save_home(home)
+}
+
+test "choosing how to ask changes nothing else" {
+  before = in_daily_use([])
+  expect broken_rule(before, "ida", state => state.choose_always()) == ""
+
+  slip = each(0..5)
+  broken = broken_rule(before, "sam", state => {
+    state.choose_always()
+    var home = state.home()
+    match slip {
+      0 => home.retest("fan")
+      1 => home.put_action("fan", 8, [Words("fan on")])
+      2 => add_sitting(edit state)
+      3 => approve_fan(edit state, 2)
+      else => state.use("fan on")
+    }
+
+    state.save_home(home)
+  })
+
+  expect broken == "choosing how to ask changes nothing else"
+}
+
 test "a speaker has at most 20 fittings" {
   expect is_allowed("sam", state => for i in 1..20 { state.fittings.put("{i}", fitting_of("sam")) })
   expect not is_allowed("sam", state => {

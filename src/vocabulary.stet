@@ -50,6 +50,9 @@ pub type Vocabulary {
   // **Nothing is forgotten.** No edit removes a mishearing from the record, or lowers its count.
   claim every method { @mishearings.extends(old @mishearings) }
 
+  // **The choice lasts.** No other edit changes how an action asks.
+  claim every method except [choose_asking] { keeps_asks(old self, self) }
+
 pub Vocabulary is Equal
 pub Vocabulary is store.Row
 
@@ -101,6 +104,20 @@ pub fn keeps_tests(before: Vocabulary, after: Vocabulary) -> Bool {
       and action.test.misses == was.test.misses
       and action.test.repeats_due >= was.test.repeats_due
   }
+}
+
+// Whether every action asks as it did, and any new one has `auto`.
+pub fn keeps_asks(before: Vocabulary, after: Vocabulary) -> Bool {
+  every name, action in after.actions { action.ask == (before.actions.get(name)?.ask else :auto) }
+}
+
+// Whether nothing has changed, apart from how the actions ask.
+pub fn keeps_all_but_asks(before: Vocabulary, after: Vocabulary) -> Bool {
+  after.mishearings == before.mishearings
+    and after.actions.keys() == before.actions.keys()
+    and every name, action in after.actions {
+      before.actions.get(name) is some(was) and action == Action { ..copy was, ask: action.ask }
+    }
 }
 
 // A new phrase needs three hearings if it was ever misheard or resembles another, and otherwise
@@ -184,6 +201,15 @@ pub fn Vocabulary.choose_phrase(edit self, name: Str, phrase: Words) {
 }
 
 pub fn Vocabulary.choose_asking(edit self, name: Str, ask: Ask) {
+  claim succeeds == (old @actions).has(name)
+  claim if succeeds { @actions.get(name)?.ask == ask }
+  claim every other: Text {
+    other == name or @actions.get(other) == (old @actions).get(other)
+  }
+
+  // **No test moves.**
+  claim keeps_all_but_asks(old self, self)
+
   @actions[name] = Action { ..@action(name), ask }
 }
 
@@ -235,7 +261,9 @@ fn Vocabulary.first_test(self, name: Str, phrase: Words) -> Test {
 // Every change of phrase goes through here. None removes the action.
 fn Vocabulary.change_phrase(edit self, name: Str, take changed: Action?) {
   proved require if changed is some(now) {
-    @phrase_of(name) != now.phrase and @is_first_test(name, now)
+    @phrase_of(name) != now.phrase
+      and @is_first_test(name, now)
+      and now.ask == (@actions.get(name)?.ask else :auto)
   }
 
   claim identical(@actions.get(name), changed)
