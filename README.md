@@ -61,10 +61,11 @@ call $sam GET $f/uses
 | `DELETE` | Speaker | | Deletes it, with all that it recorded |
 | `PUT /installer` | Speaker | `name` | Names the installer |
 | `DELETE /installer` | Both | | Dismisses the installer, or leaves |
-| `GET /actions` | Both | | Lists each action's phrase and status |
+| `GET /actions` | Both | | Lists each action's phrase, `ask` and status |
 | `PUT /actions/:name` | Both | `cost`, `phrases` | Adds or edits an action. The cost is 1 to 10 |
 | `GET /actions/:name` | Both | | Shows its mishearings, what it resembles, and replacements, best first |
 | `PUT /actions/:name/phrase` | Both | `phrase` | Switches to another of its phrases |
+| `PUT /actions/:name/asking` | Both | `ask` | Chooses whether it asks first: `always`, `never` or `auto` |
 | `POST /actions/:name/retest` | Both | | Starts its test again |
 | `DELETE /actions/:name` | Both | | Removes it |
 | `POST /sitting` | Speaker | `max_prompts` | Starts a sitting, and gives the first prompt |
@@ -107,8 +108,16 @@ that the list lacks.
   `unreliable` (its test had three misses: silence, noise or a new mishearing). The last two aren't
   prompted. Replace a confused phrase, and replace or retest an unreliable one.
 - **The list.** A command's `triggers` are its phrase and the mishearings that came more than once,
-  apart from noise. It `needs_confirmation` if its cost is 8 or more, or is 4 or more and it
-  resembles another.
+  apart from noise.
+- **Asking first.** An action's `ask` decides whether its command in the draft `needs_confirmation`.
+  It starts as `auto`, and lasts until it's chosen again or the action is removed. Choosing moves no
+  test, and changes the fingerprint only if `needs_confirmation` changes. The home follows the
+  choice once he approves a list that has it.
+  - `auto`: it does if its cost is 8 or more, or is 4 or more and it resembles another.
+  - `always`: it does, so the command asks, for `costly`.
+  - `never`: it doesn't, so the command runs at once, unless it's `confused` or `mistaken`, or a
+    sitting is open. **But an action that costs 8 or more still asks,** since a mistake would be
+    costly. To stop that, lower its cost too, and approve the list.
 - **Uses.** Words that trigger no approved command are `ignored`. A trigger is `run`, or is `asking`
   for each of these reasons that applies. No other edit since the approval matters.
   - `costly`: the command needs confirmation, or its action now costs 8 or more.
@@ -150,8 +159,8 @@ Proved:
    command for each. A newly chosen phrase needs one hearing, or three if it resembles another or
    was ever misheard. No route saves it with none due. While it stays in use, no route lowers what's
    due, except by one when the speaker is prompted with that very phrase and recognized. A miss
-   makes three due. A command asks for confirmation exactly if it costs 8 or more, or costs 4 or
-   more and resembles another.
+   makes three due. A draft's command needs confirmation exactly if it costs 8 or more, or has
+   `always`, or has `auto`, costs 4 or more and resembles another.
 6. **Privacy.** No route lets anyone but the speaker change a sitting, or anyone but him and his
    installer change the actions, or read those, the sitting or the approved list. The access check
    lets both of them in, and refuses an outsider just as if there were no fittings at all.
@@ -165,6 +174,13 @@ Proved:
 8. **Daily use does no harm.** No change that makes, answers or corrects a use also changes the
    approved list, an action's phrase or a test's misses, or lowers what a test has due. A new
    approval leaves no use behind.
+9. **Choosing how to ask.** No route changes an action's `ask` along with any test, cost, phrase or
+   mishearing, or the sitting, the approved list or the uses. A use is judged the same whatever the
+   actions' `ask` is now. No other edit changes an `ask`, and a new action has `auto`, which is
+   proved of each edit, and not of what a route then saves.
+10. **Always means always.** If an action had `always` in the draft that he approved, every use that
+    triggers it asks, for `costly`, whatever has happened to the action since. By 7, only his yes
+    then makes it run.
 
 The proofs trust the library's sign-in and store, and say nothing of timing. They take it as given
 which words are the same and which sound alike. They end at the values that a reply is made from.
@@ -172,8 +188,8 @@ which words are the same and which sound alike. They end at the values that a re
 Only tested:
 - How text is normalized, which words sound alike, when a phrase has been misheard in too many ways,
   that a confused or unreliable one isn't prompted, and the order of prompts and replacements.
-- That the routes accept valid requests, pass on an action's cost and phrases, and send the replies
-  that were made.
+- That the routes accept valid requests, pass on an action's cost and phrases, save and show its
+  `ask`, and send the replies that were made.
 - That a correction or a call of noise is saved with what it taught, and when each is refused. Which
   tests they reopen is proved of the edit, as is that a later command makes a question lapse, but
   not of what a route then saves.
