@@ -141,58 +141,66 @@ The numbers are those of the rules in NOTES.md. "No route" covers routes that ar
 Proved:
 1. **One meaning.** No transcript triggers two commands in a list, and there's no draft while any
    recorded transcript could mean two of its phrases. A command's triggers are exactly its phrase
-   and the mishearings that came more than once, apart from silence and noise. No route forgets a
-   mishearing, or that it's noise, while its fitting exists. None saves an answer without its
-   mishearing, or records one that no answer or correction gave. Every pair of approved commands
-   that comes to share a transcript is shown beside the list.
+   and the mishearings that came more than once, apart from silence and noise. No route saves an
+   answer without its mishearing, or makes one up. None forgets a mishearing, or that it's noise,
+   while the fitting exists. If two approved commands come to share a recorded transcript, they're
+   shown beside the list. But once a phrase has 10 different mishearings, a correction records no
+   new one.
 2. **Retesting.** When an action gains, changes or loses its phrase, every other phrase that
-   resembles the old or the new one starts its test again, and the others are left alone. This is
-   proved of each edit of the actions, and not of what a route then saves.
-3. **Short sittings.** A sitting's limit is the number that he sent, and it never holds more prompts
-   than that. No route replaces an open sitting, changes its limit or takes a prompt off its count.
-   Only phrases whose tests are open are picked. A sitting takes the answer to its waiting prompt,
-   whatever was heard, though one of over 400 bytes counts as silence.
+   resembles the old or the new one starts its test again, and the others are left alone.
+3. **Short sittings.** A sitting never holds more prompts than the number that he sent. No route
+   replaces an open sitting, changes its limit or takes a prompt off its count. Each new prompt is
+   for a phrase with hearings due. The waiting prompt takes his answer, whatever was heard, though
+   over 400 bytes of words count as silence.
 4. **Approval.** No route lets anyone but the speaker change the approved list, or stores any list
    but the draft of that moment. An approval is made only if he sent that draft's fingerprint, which
    is a hash of the whole list as it's shown. That no two lists have the same hash rests on SHA-256.
 5. **Passing.** There's a draft exactly when there are actions and all have passed, and it has a
-   command for each. A newly chosen phrase needs one hearing, or three if it resembles another or
-   was ever misheard. No route saves it with none due. While it stays in use, no route lowers what's
-   due, except by one when the speaker is prompted with that very phrase and recognized. A miss
-   makes three due. A draft's command needs confirmation exactly if it costs 8 or more, or has
-   `always`, or has `auto`, costs 4 or more and resembles another.
-6. **Privacy.** No route lets anyone but the speaker change a sitting, or anyone but him and his
-   installer change the actions, or read those, the sitting or the approved list. The access check
-   lets both of them in, and refuses an outsider just as if there were no fittings at all.
-   No route lets anyone but the speaker change the uses, and the one function that hands them to a
-   route refuses everyone else.
+   command for each.
+   - A newly chosen phrase needs one hearing, or three if it resembles another or was ever misheard.
+     No route saves it with none due.
+   - While it stays in use, no route lowers what's due, except by one when he's prompted with it and
+     recognized. A miss makes three due. A hearing counts even if its words are later called noise,
+     so passing doesn't prove that any of a command's triggers was ever heard.
+   - A draft's command that costs 8 or more needs confirmation. A cheaper one follows its `ask`, as
+     "Asking first" says above.
+6. **Privacy.** No route lets anyone but him and his installer change the actions, or read the
+   actions, the sitting or the approved list. The access check lets both of them in, and refuses an
+   outsider just as if there were no fittings at all. No route lets anyone but him change a sitting
+   or the uses, and the check for reading the uses refuses everyone else. The installer does see the
+   words of a use that he corrects, as a mishearing.
 7. **Running the home.** No route saves a use as `run` unless its words trigger that action in the
-   approved list, and either none of the four reasons applied when it was heard, or it was asking
-   and he sent a yes for it within 60 seconds. Only a use that's asking ever changes its state, so
-   none comes to run twice. No route forgets that a trigger is `mistaken` until he next approves. A
-   reply says `run` only of a use that is. It's up to the client to act once on each `id`.
-8. **Daily use does no harm.** No change that makes, answers or corrects a use also changes the
-   approved list, an action's phrase or a test's misses, or lowers what a test has due. A new
-   approval leaves no use behind.
-9. **Choosing how to ask.** No route changes an action's `ask` along with any test, cost, phrase or
-   mishearing, or the sitting, the approved list or the uses. A use is judged the same whatever the
-   actions' `ask` is now. No other edit changes an `ask`, and a new action has `auto`, which is
-   proved of each edit, and not of what a route then saves.
+   approved list. If there was a reason to ask when it was heard, it also takes his yes within 60
+   seconds, by the server's clock. Only a use that's saved as asking ever changes its state, so none
+   comes to run twice. One that has timed out is still saved as asking, so setting the clock back
+   can reopen it. No route forgets that a trigger is `mistaken` until he next approves. A later
+   command makes a question lapse. It's up to the client to act once on each `id`.
+8. **Daily use leaves the list alone.** Making, answering or correcting a use never changes the
+   approved list, an action's phrase or a test's misses, and never lowers what a test has due. A new
+   approval leaves no use behind. A correction or a call of noise reopens just the tests that "How
+   it decides" says.
+9. **Choosing how to ask.** When a route changes an action's `ask`, it changes no test, cost, phrase
+   or mishearing, and leaves the sitting, the approved list and the uses alone. A choice that he
+   hasn't approved makes no difference to a use. No other edit changes an `ask`, and a new action
+   has `auto`.
 10. **Always means always.** If an action had `always` in the draft that he approved, every use that
-    triggers it asks, for `costly`, whatever has happened to the action since. By 7, only his yes
-    then makes it run.
+    triggers it asks, for `costly`, whatever has happened to the action since. By 7, it's then saved
+    as `run` only with his yes.
+
+**The proofs cover what the service works out, and what a route may save. It's only tested that a
+route does save what was worked out, and that its reply says the same.** So it's proved that no use
+is wrongly saved as `run`, but only tested that the client is never wrongly told `run`. It's
+likewise only tested that every prompt he's shown is counted, and that a retest, a choice of `ask`
+and what a correction taught are saved.
 
 The proofs trust the library's sign-in and store, and say nothing of timing. They take it as given
-which words are the same and which sound alike. They end at the values that a reply is made from.
+which words are the same and which sound alike.
 
-Only tested:
+Also only tested:
 - How text is normalized, which words sound alike, when a phrase has been misheard in too many ways,
   that a confused or unreliable one isn't prompted, and the order of prompts and replacements.
-- That the routes accept valid requests, pass on an action's cost and phrases, save and show its
-  `ask`, and send the replies that were made.
-- That a correction or a call of noise is saved with what it taught, and when each is refused. Which
-  tests they reopen is proved of the edit, as is that a later command makes a question lapse, but
-  not of what a route then saves.
+- That the routes accept valid requests, and pass on an action's cost and phrases.
+- When a correction or a call of noise is refused.
 - The order of uses and of their reasons, and that the latest 100 are kept. Random days of use are
   checked against a plain diary.
 - That no route tells a stranger that a fitting exists, or a dismissed installer what has happened
