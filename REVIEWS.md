@@ -61,3 +61,66 @@ Each of these was seen, and follows a ticket, the notes or a library's default.
 6. **Should deleting a fitting also end its retries?** README.md says that it goes "with all that it
    recorded". But his own retry of a keyed use still got 201 afterwards, with the words that were
    heard, and with `run` if it had run.
+
+## 2027-01-09, at 358a37a
+
+One narrow bug, and five more things for the owner to decide. The first two of those matter more
+than the bug. The code hasn't changed since the last review, so its bugs and questions still stand.
+
+Tried on the built server, where the last review didn't look:
+- Upgrades of data that was saved by 745d8cc and by e266043, with an open sitting, a waiting question
+  and keyed retries. Only the bug below turned up. Going back to either build is refused.
+- 30 kills and stops while eight speakers made about 43,000 keyed writes. Every correction was
+  counted once, and every yes ran.
+- Each data file cut short, emptied, removed or with a bit flipped, a second server on one folder,
+  and a folder reached through a link. A damaged journal is refused. But one that's cut short after
+  a kill is taken for an unfinished write, so the server starts without what was cut, and logs that.
+- A stranger who fills a server of 256 MB, which took ten accounts and about a minute. In each of two
+  runs, Sam's next "call nurse" got 507, and those after it ran.
+- A kill just after an account is deleted, an installer's 160 fittings by pages, a key used again on
+  another route, and odd JSON, action names and members' names.
+- About 40,000 characters, each in four positions, to see that a prompt's own words are always read
+  back unchanged. They are. README.md's example also runs as it's written.
+
+### Bug
+
+1. **Words with ‘, ´ or \` that were saved before 3a1fc41 no longer match what's heard.** It only
+   touches a fitting that's older than that commit.
+   - Input: on the build of 745d8cc, test and approve "don‘t disturb". In another fitting, have "bed
+     up" misheard once as "it‘s hot". Start today's build on that data. Say "don‘t disturb" in the
+     first fitting, and give `fan` the phrase "it‘s hot" in the second.
+   - Right answer: `run`, since those very words passed and were approved, and the ticket for daily
+     use says that existing fittings keep working. Then 409 `unusable_phrase`, by rule 1, as a new
+     fitting gives after the same steps.
+   - What it did: the use was `ignored`, while its action still showed `passed`. `fan` took the
+     phrase, passed and was approved with no confusion shown. "It‘s hot", which is on record as a
+     mishearing of "bed up", then ran `fan` unasked.
+
+### For the owner to decide
+
+Each of these was seen, and follows a ticket, the notes or a library's default.
+
+1. **Should a recognizer's mark for "not understood" count as silence?** Some recognizers give a
+   mark such as "[unk]" for any speech that they can't make out. It's read as the word "unk".
+   "Unlock the door" (cost 7) was heard as "[unk]" all four times, and passed, with "unk" as a
+   trigger. Once that was approved, "[unk]" ran `door` unasked, so any unclear talk would. And two
+   phrases that each got "[unk]" once were `confused`, which is for good. README.md tells a client
+   to send `""` for silence, but says nothing of such marks.
+2. **Should a phrase that was replaced for a confusion come back as a trigger?** "Blinds up" is heard
+   as "bed up" (cost 3), so Ida switches it to "let the sun in", and Sam approves. From habit he says
+   "blinds up" twice, and corrects each to `blinds-up`. After a sitting, the draft has "blinds up" as
+   a trigger again, though it was never prompted again and is on record as being heard as "bed up".
+   No confusion is shown, and "bed up" runs the bed unasked. So the list invites him to say the very
+   words that were dropped for moving the bed. At cost 7 the bed does ask, with `auto`.
+3. **Should words that he called noise be proposed as a replacement?** The television said "nurse",
+   a trigger of "call nurse", and he called it noise. The candidate "nurse" was still proposed, with
+   `times_misheard` 0, and no reply about the action marks it as noise. Once chosen, it passed on
+   one hearing, and after he approved, it ran unasked. NOTES.md says that such words still work as
+   a phrase, but nobody is warned.
+4. **Should silence be one of a phrase's 10 different mishearings?** One silence in a sitting and
+   nine corrections made "call nurse" `unreliable` for good. His next correction, from "lights on",
+   got 200 but wasn't recorded. README.md's rule for misses counts silence apart from mishearings.
+5. **Should forgotten talk leave the disk at once?** The words of an ignored use were still readable
+   in the data folder after a new approval, after deleting the fitting, and after deleting the
+   account, even once the server had stopped. They were gone after its next start. README.md says
+   that a fitting is deleted "with all that it recorded".
