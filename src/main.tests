@@ -493,6 +493,41 @@ test "an old session needs the password to delete the account" with scenarios {
   })
 }
 
+test "a sign-in that's in use lasts ten years" with scenarios {
+  set_time_limit(120s)
+  with_server(() => {
+    sam = sign_up("sam")
+    for _ in 0..146 {
+      wait(25 * day - 1s, jumps: 1)
+      expect sam.get("/fittings").status() == 200
+    }
+
+    wait(1h)
+    expect sam.get("/fittings").status() == 401
+  })
+}
+
+test "a sign-in ends after 30 days without a request, and a restart makes no difference"
+    with scenarios {
+  with_server(() => {
+    sam = sign_up("sam")
+    is_killed = each(true, false)
+    for _ in 0..3 {
+      wait(30 * day - 1h)
+      expect sam.get("/fittings").status() == 200
+      if is_killed {
+        wait(61s)  // The library saves when a sign-in was last used once a minute, and on stopping.
+        kill()
+      }
+
+      start([])
+    }
+
+    wait(30 * day + 1h)
+    expect sam.get("/fittings").status() == 401
+  })
+}
+
 fn says(client: TestClient, fitting: Str, heard: Str) -> Reply {
   client.post("{fitting}/uses", json.object().put("heard", heard).finish())
 }
