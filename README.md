@@ -55,6 +55,12 @@ call $sam GET $f/uses
 `name` and makes the caller its speaker, and `GET /fittings` lists the caller's, 50 at a time (pass
 `next` as `?from=`). The rest are under `/fittings/:id`, and give 404 to anyone who has no part in it.
 
+**A sign-in lasts ten years** (3,650 days), unless it goes 30 days without a request. It also ends
+with a logout or the account's deletion, and a member's 21st ends the one that was used least
+recently. Its token then gets 401. If the server crashes, the requests of its last minute may not
+count as use. A sign-in from a build that gave only 30 days still ends then, so log in again once
+after upgrading.
+
 | Route | Who | Body | What it does |
 |-|-|-|-|
 | `GET` | Both | | Shows the fitting |
