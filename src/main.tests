@@ -1171,6 +1171,72 @@ test "each action asks as they chose, from when he approves it" with scenarios {
   })
 }
 
+// Starts another fitting of Sam's, in which Ida lists each action's name, cost and phrases.
+fn new_fitting(sam: TestClient, ida: TestClient, actions: [(Text, Int, List<Text>)]) -> Text {
+  fitting = create_fitting(sam)
+  _ = hire(sam, fitting, "ida")
+  for (name, cost, phrases) in actions {
+    expect put_action(ida, fitting, name, cost, phrases).status() == 200
+  }
+
+  fitting
+}
+
+// Runs a sitting to its end. Each of `misheard` is a phrase and what's heard at one of its prompts,
+// in order, and any later prompt is heard exactly. Returns the outcomes of those mishearings.
+fn sit_with(speaker: TestClient, fitting: Str, misheard: [(Text, Text)]) -> List<Text> {
+  var reply = start_sitting(speaker, fitting, 30), left = copy misheard, outcomes = List<Text>()
+  while reply.json_at("prompt") != "null" {
+    phrase = reply.text_at("prompt.phrase")
+    if left.find_where(pair => pair.0 == phrase) is some(at) {
+      reply = answer(speaker, fitting, reply, left.remove(at).1)
+      outcomes.push(reply.text_at("outcome"))
+    } else {
+      reply = answer(speaker, fitting, reply, phrase)
+    }
+  }
+
+  expect reply.text_at("ended") == "nothing_to_test"
+  outcomes
+}
+
+fn hear_marks(sam: TestClient, ida: TestClient) {
+  fitting = new_fitting(sam, ida, [("door", 7, ["unlock the door"]), ("nurse", 6, ["call nurse"])])
+  expect sit_with(sam, fitting, [("unlock the door", "[unk]"), ("call nurse", "call <UNK>")])
+    == ["silence", "silence"]
+  expect of_each_action(sam, fitting, "status") == ["passed", "passed"]
+  draft = sam.get("{fitting}/draft")
+  expect draft.json_at("commands.0.triggers") == `["unlock the door"]`
+  expect draft.json_at("commands.1.triggers") == `["call nurse"]`
+
+  approve_draft(sam, fitting)
+  for heard in ["[unk]", "[noise] unlock the door"] {
+    use = says(sam, fitting, heard)
+    expect verdict(use) == "ignored" and use.text_at("heard") == ""
+    expect is_refused(correct(sam, fitting, use, "door"), "not_a_mistake")
+  }
+
+  expect verdict(says(sam, fitting, "Unlock the door]")) == "run"
+
+  _ = ida.post("{fitting}/actions/door/retest", "")
+  expect sit(sam, fitting, 30, _ => "[unk]").size == 3
+  expect progress(sam, fitting, "door") == "unreliable 3"
+  expect is_refused(sam.get("{fitting}/draft"), "not_ready")
+}
+
+test "a recognizer's mark for unclear talk is silence" with scenarios {
+  with_server(() => hear_marks(sign_up("sam"), sign_up("ida")))
+}
+
+test "brackets in a phrase are only punctuation" with scenarios {
+  with_server(() => {
+    (_, ida, fitting) = set_up_home()
+    expect put_action(ida, fitting, "fan", 1, ["Fan [on]", "<fan> up"]).text_at("phrase")
+      == "fan on"
+    expect choose(ida, fitting, "fan", "<fan> up").text_at("phrase") == "fan up"
+  })
+}
+
 // The next tests find each route by themselves, starting from what this sets up.
 fn set_up_customer(name: Str) -> Customer {
   (speaker, spare) = (sign_up(name), log_in(name))
