@@ -10,7 +10,7 @@ import ./access
 import ./sitting { Ending, PromptLimit, Sitting }
 import ./state { database }
 import ./vocabulary { Outcome, Vocabulary }
-import ./words { Words }
+import ./words { Words, has_bracketed_mark }
 
 pub fn add_routes(edit router: http.Router<Text>) {
   router.write("POST /fittings/:id/sitting", start)
@@ -80,8 +80,8 @@ data AnswerReply is Json { outcome: Outcome, sitting: format.Flat<SittingReply> 
 fn answer(caller: SignedIn<Text>, request: Request, id: Str, given: Answer) -> Response {
   claim before Sitting.answer(_, _, prompt_id, words, _) {
     sent = Words(given.heard)
-    prompt_id == given.prompt
-      and if sent.text.size <= 400 { words == sent } else { words.text == "" }
+    is_silence = sent.text.size > 400 or has_bracketed_mark(given.heard)
+    prompt_id == given.prompt and if is_silence { words.text == "" } else { words == sent }
   }
 
   heard = Words.from_transcript(given.heard)

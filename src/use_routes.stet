@@ -8,7 +8,7 @@ import ./access { Participant }
 import ./commands { CommandList }
 import ./daily_use { Reason, Situation, Use, UseLog, UseState }
 import ./state { database, State }
-import ./words { Words }
+import ./words { Words, has_bracketed_mark }
 
 pub fn add_routes(edit router: http.Router<Text>) {
   router.write("POST /fittings/:id/uses", hear)
@@ -58,7 +58,8 @@ data NewUse is Json { heard: Text }
 fn hear(caller: SignedIn<Text>, request: Request, id: Str, new: NewUse) -> Response {
   claim before UseLog.hear(_, _, words, _) {
     sent = Words(new.heard)
-    if sent.text.size <= 400 { words == sent } else { words.text == "" }
+    is_silence = sent.text.size > 400 or has_bracketed_mark(new.heard)
+    if is_silence { words.text == "" } else { words == sent }
   }
 
   heard = Words.from_transcript(new.heard)

@@ -25,6 +25,13 @@ pub fn Words.new(written: Str) -> Words {
 
 const max_transcript_bytes = 400
 
+// Whether a recognizer has marked something that isn't words, as with "[unk]" or "<noise>".
+pub spec fn has_bracketed_mark(heard: Str) -> Bool {
+  any close in 0..heard.size, open in 0..close {
+    (heard[open] == '[' and heard[close] == ']') or (heard[open] == '<' and heard[close] == '>')
+  }
+}
+
 // What the recognizer heard. Anything too long to be a command counts as silence, so it's a miss
 // that takes no room and can't become a trigger.
 pub fn Words.from_transcript(heard: Str) -> Words {
