@@ -20,6 +20,8 @@
 8. Daily use never changes my approved list, or takes a hearing off what a test has due.
 9. Choosing how an action asks moves no test, and changes nothing at home until I approve it.
 10. A command that I approved as `always` never runs without my yes.
+11. A transcript with a bracketed mark never runs anything, and never becomes a trigger or a
+    confusion.
 
 ## Other rules
 - If one transcript was ever recorded for two of the phrases in use, or for one and is the other's
@@ -34,8 +36,7 @@
 - Mishearings stay with their phrase for the life of the fitting, even if its action is removed. So
   two phrases that were confused once can't be used together again.
 - A phrase that has been misheard in 10 different ways is unreliable for good.
-- Silence is a miss, but never a trigger or a confusion. A transcript with over 400 bytes of words
-  counts as silence.
+- Silence is a miss, but never a trigger or a confusion.
 - A new mishearing of a phrase in use also makes three more hearings due for any other that it could
   be taken for.
 - The speaker chooses the number of prompts each time that he starts a sitting. It stays open until

@@ -104,6 +104,11 @@ that the list lacks.
   dropped, and any other run of punctuation, symbols or spaces is one break between words. So
   "Lights, on!" is "lights on", but "Wi-Fi" isn't "WiFi", and "2" isn't "two". `POST /uses` reads
   them the same way.
+- **Silence.** A transcript that has a `[` with a `]` after it, or a `<` with a `>` after it, counts
+  wholly as silence, in sittings and uses alike. So does one with over 400 bytes of words. **A client
+  must send any other mark for unclear talk or noise as `""`.** Otherwise "(unk)", "\*noise\*" or a
+  full-width "［unk］" is read as a word, and can become a trigger. In a phrase, brackets are only
+  punctuation.
 - **Resemblance.** Two phrases resemble each other if they share a transcript, if they sound alike,
   or if one was misheard as something that sounds like the other. Words sound alike if at most two
   fifths of a rough phonetic spelling differs, as with "blinds up" and "bed up".
@@ -157,7 +162,7 @@ Proved:
 3. **Short sittings.** A sitting never holds more prompts than the number that he sent. No route
    replaces an open sitting, changes its limit or takes a prompt off its count. Each new prompt is
    for a phrase with hearings due. The waiting prompt takes his answer, whatever was heard, though
-   over 400 bytes of words count as silence.
+   it may count as silence.
 4. **Approval.** No route lets anyone but the speaker change the approved list, or stores any list
    but the draft of that moment. An approval is made only if he sent that draft's fingerprint, which
    is a hash of the whole list as it's shown. That no two lists have the same hash rests on SHA-256.
@@ -192,6 +197,9 @@ Proved:
 10. **Always means always.** If an action had `always` in the draft that he approved, every use that
     triggers it asks, for `costly`, whatever has happened to the action since. By 7, it's then saved
     as `run` only with his yes.
+11. **Marks are silence.** Every answer and every use is taken for silence if it has a bracketed
+    mark. Silence is a trigger, or is shared by two phrases, only if it's a phrase itself. That a
+    phrase with no words is refused is only tested.
 
 **The proofs cover what the service works out, and what a route may save. It's only tested that a
 route does save what was worked out, and that its reply says the same.** So it's proved that no use

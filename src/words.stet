@@ -32,11 +32,19 @@ pub spec fn has_bracketed_mark(heard: Str) -> Bool {
   }
 }
 
-// What the recognizer heard. Anything too long to be a command counts as silence, so it's a miss
-// that takes no room and can't become a trigger.
+fn has_pair(text: [u8], open: u8, close: u8) -> Bool {
+  claim result
+    == any later in 0..text.size, at in 0..later { text[at] == open and text[later] == close }
+
+  text.find(open) is some(first) and text.find_last(close) is some(last) and first < last
+}
+
+// What the recognizer heard. Anything that has a mark, or is too long to be a command, counts as
+// silence, so it's a miss that takes no room and can't become a trigger.
 pub fn Words.from_transcript(heard: Str) -> Words {
   words = Words(heard)
-  if words.text.size <= max_transcript_bytes { words } else { Words { text: "" } }
+  has_mark = has_pair(heard, '[', ']') or has_pair(heard, '<', '>')
+  if has_mark or words.text.size > max_transcript_bytes { Words { text: "" } } else { words }
 }
 
 pub fn Words.is_silence(self) -> Bool { @text.is_empty() }

@@ -34,6 +34,18 @@ test "a transcript of over 400 bytes of words counts as silence" {
   expect Words.from_transcript(each("a".repeat(401), "é".repeat(201))).is_silence()
 }
 
+test "a transcript counts as silence if a bracket is closed after it's opened" {
+  for heard in [
+    "[unk]", "call <UNK>", "[noise] bed up", "bed [] up", "] bed [ up ]", "<bed\n[up>",
+  ] {
+    expect Words.from_transcript(heard).is_silence()
+  }
+
+  for heard in ["bed up]", "[bed up", "] bed up [", "> bed up <", "[bed up>", "(bed) ［up］"] {
+    expect Words.from_transcript(heard).text == "bed up"
+  }
+}
+
 fn are_alike(one: Str, other: Str) -> Bool { Words(one).sound().is_like(Words(other).sound()) }
 
 test "phrases that are easily confused sound alike" {
