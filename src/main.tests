@@ -1237,6 +1237,31 @@ test "brackets in a phrase are only punctuation" with scenarios {
   })
 }
 
+fn pass_on_noise(sam: TestClient, ida: TestClient) {
+  fitting =
+    new_fitting(sam, ida, [("nurse", 6, ["call nurse", "get the nurse"]), ("fan", 1, ["fan on"])])
+  _ = sit_with(sam, fitting, [("call nurse", "nurse"), ("call nurse", "nurse")])
+  approve_draft(sam, fitting)
+  _ = choose(ida, fitting, "nurse", "get the nurse")
+  expect sit(sam, fitting, 30, said => said.replace("get the ", "")).size == 4
+  expect progress(sam, fitting, "nurse") == "passed 0"
+
+  expect call_noise(sam, fitting, says(sam, fitting, "nurse")).status() == 200
+  expect progress(sam, fitting, "nurse") == "testing 3"
+  expect progress(sam, fitting, "fan") == "passed 0"
+  expect is_refused(sam.get("{fitting}/draft"), "not_ready")
+
+  var reply = start_sitting(sam, fitting, 30)
+  for status in ["testing 3", "unreliable 3"] {
+    reply = answer(sam, fitting, reply, "nurse")
+    expect reply.text_at("outcome") == "noise" and progress(sam, fitting, "nurse") == status
+  }
+}
+
+test "a phrase that passed on words that turn out to be noise is tested again" with scenarios {
+  with_server(() => pass_on_noise(sign_up("sam"), sign_up("ida")))
+}
+
 // The next tests find each route by themselves, starting from what this sets up.
 fn set_up_customer(name: Str) -> Customer {
   (speaker, spare) = (sign_up(name), log_in(name))
