@@ -32,13 +32,6 @@ table needs_confirmation(cost: Cost, ask: Ask, resembles_another: Bool) -> Bool 
   _      | _       | _    => false
 }
 
-spec fn should_trigger(mishearings: Mishearings, heard: Words, phrase: Words) -> Bool {
-  heard == phrase
-    or (heard.text != ""
-      and mishearings.times(phrase, heard) > 1
-      and not mishearings.is_noise(heard))
-}
-
 spec fn has_rival(home: Vocabulary, command: Command) -> Bool {
   any name, other in home.actions {
     name != command.action and home.mishearings.resemble(command.phrase, other.phrase)
@@ -75,7 +68,7 @@ pub fn draft(home: Vocabulary) -> CommandList {
   // never called it noise.
   claim if succeeds {
     every command in result.commands, heard: Words {
-      command.triggers.has(heard) == should_trigger(home.mishearings, heard, command.phrase)
+      command.triggers.has(heard) == home.mishearings.should_trigger(heard, command.phrase)
     }
   }
 
@@ -137,7 +130,7 @@ fn triggers(mishearings: Mishearings, phrase: Words) -> List<Words> {
   claim result.has(phrase)
   claim every trigger in result { mishearings.can_mean(trigger, phrase) }
   claim every heard: Words {
-    result.has(heard) == should_trigger(mishearings, heard, phrase)
+    result.has(heard) == mishearings.should_trigger(heard, phrase)
   }
 
   mishearings.transcripts(phrase).filter(

@@ -115,22 +115,24 @@ type Step =
   | correct(Slot, TranscriptAt)
   | call_noise(Slot, TranscriptAt)
 
-// `streaks` counts each phrase's good hearings since its last miss or mistake at home, or since a
+// `streaks` has each phrase's good hearings since its last miss or mistake at home, or since a
 // phrase that sounds like it came or went. `asks` has what was last chosen for each action since it
 // was added.
 data Diary {
   answers: List<(Text, Text)> = [],
-  streaks: Map<Text, Int> = Map(),
+  streaks: Map<Text, List<Text>> = Map(),
   called_noise: Set<Text> = Set(),
   asks: Map<Text, Ask> = Map(),
 }
+
+fn Diary.streak(self, phrase: Str) -> List<Text> { @streaks.get(phrase) else [] }
 
 fn Diary.note_answer(edit self, said: Str, heard: Str) {
   is_good = heard == said
     or (heard != ""
       and not @called_noise.has(heard)
       and @answers.any(answer => answer.0 == said and answer.1 == heard))
-  @streaks[said] = if is_good { (@streaks.get(said) else 0) + 1 } else { 0 }
+  @streaks[said] = if is_good { @streak(said) + [heard] } else { [] }
   @answers.push((said, heard))
 }
 
@@ -138,7 +140,7 @@ fn Diary.note_change(edit self, before: Vocabulary, after: Vocabulary) {
   for phrase in phrases {
     if is_in_use(before, phrase) == is_in_use(after, phrase) { continue }
     for other in phrases {
-      if sound_alike(phrase, other) { @streaks[other] = 0 }
+      if sound_alike(phrase, other) { @streaks[other] = [] }
     }
   }
 }
@@ -165,12 +167,14 @@ fn report(edit home: Vocabulary, edit diary: Diary, slot: Slot, at: TranscriptAt
   (said, heard) = (home.action("a{slot}").phrase.text, (phrases + noises)[at])
   if heard == "" or heard == said { return }
 
-  is_new = not diary.answers.has((said, heard))
-  if is_noise or is_new { diary.streaks[said] = 0 }
   if is_noise {
     home.call_noise(Words(said), Words(heard))
     diary.called_noise.add(heard)
+    for (phrase, transcript) in diary.answers {
+      if transcript == heard and phrase != heard { diary.streaks[phrase] = [] }
+    }
   } else {
+    if not diary.answers.has((said, heard)) { diary.streaks[said] = [] }
     home.correct(Words(said), Words(heard))
     diary.answers.push((said, heard))
   }
@@ -217,7 +221,8 @@ fn check_list(list: CommandList, diary: Diary) {
     has_rival =
       list.commands.any(other => other != command and sound_alike(said, other.phrase.text))
     was_misheard = diary.answers.any(answer => answer.0 == said and answer.1 != said)
-    expect (diary.streaks.get(said) else 0) >= if has_rival or was_misheard { 3 } else { 1 }
+    expect diary.streak(said).size >= if has_rival or was_misheard { 3 } else { 1 }
+    expect diary.streak(said).all(heard => command.triggers.has(Words(heard)))
     match diary.asks.get(command.action) else :auto {
       :always => expect command.needs_confirmation
       :never => expect not command.needs_confirmation

@@ -30,6 +30,11 @@ pub spec fn Mishearings.can_mean(self, transcript: Words, phrase: Words) -> Bool
   transcript == phrase or (transcript.text != "" and @was_heard_as(phrase, transcript))
 }
 
+// Whether a draft would have `heard` as a trigger for the command of `phrase`.
+pub spec fn Mishearings.should_trigger(self, heard: Words, phrase: Words) -> Bool {
+  heard == phrase or (heard.text != "" and @times(phrase, heard) > 1 and not @is_noise(heard))
+}
+
 pub fn Mishearings.record(edit self, phrase: Words, heard: Words) {
   claim every said: Words, transcript: Words {
     @was_heard_as(said, transcript)

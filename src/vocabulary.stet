@@ -47,6 +47,10 @@ pub type Vocabulary {
   claim every method except [hear] { is_earned(old self, self, none) }
   claim every method { tests_new_phrases(old self, self) }
 
+  // **A pass rests on triggers.** A hearing only counts if it's a trigger, as `hear` claims. So if a
+  // phrase loses a trigger, none of its hearings so far may count.
+  claim every method { retests_lost_triggers(old self, self) }
+
   // **Nothing is forgotten.** No edit removes a mishearing from the record, or lowers its count.
   claim every method { @mishearings.extends(old @mishearings) }
 
@@ -73,6 +77,14 @@ spec fn reopens_similar(before: Vocabulary, after: Vocabulary) -> Bool {
         and after.actions.get(name) is some(other)
         and (before.is_near(changed, other.phrase) or after.is_near(changed, other.phrase)) {
       other.test.repeats_due == 3 and other.test.misses == 0
+    }
+  }
+}
+
+spec fn retests_lost_triggers(before: Vocabulary, after: Vocabulary) -> Bool {
+  every _, action in after.actions, heard: Words {
+    if before.mishearings.should_trigger(heard, action.phrase) {
+      after.mishearings.should_trigger(heard, action.phrase) or action.test.repeats_due >= 3
     }
   }
 }
@@ -336,6 +348,9 @@ pub fn Vocabulary.hear(edit self, phrase: Words, heard: Words) -> Outcome {
         }
     }
   }
+
+  // What counts is a trigger from then on.
+  claim if (old self).recognizes(phrase, heard) { @mishearings.should_trigger(heard, phrase) }
 
   // Another phrase is retested exactly if a new mishearing of one in use could be taken for it.
   claim every name, was in old @actions {
