@@ -22,6 +22,8 @@
 10. A command that I approved as `always` never runs without my yes.
 11. A transcript with a bracketed mark never runs anything, and never becomes a trigger or a
     confusion.
+12. Every hearing that counts toward a command's passing is one of its triggers in the list that I'm
+    shown.
 
 ## Other rules
 - If one transcript was ever recorded for two of the phrases in use, or for one and is the other's

@@ -142,8 +142,9 @@ that the list lacks.
   and for any that they could be taken for, with no miss. A phrase with 10 different mishearings
   takes no new one this way.
 - **Noise.** If the words are the command's own phrase, they only become `mistaken`. Otherwise three
-  hearings become due for that phrase too, and the words are noise for good: as any phrase's
-  mishearing, they're no draft's trigger, and in a sitting they're a miss with the outcome `noise`.
+  hearings also become due, with no miss, for every phrase in use that has them on record as a
+  mishearing. The words are then noise for good: as any phrase's mishearing, they're no draft's
+  trigger, and in a sitting they're a miss with the outcome `noise`.
 
 ## What's proved, and what's tested
 
@@ -171,8 +172,7 @@ Proved:
    - A newly chosen phrase needs one hearing, or three if it resembles another or was ever misheard.
      No route saves it with none due.
    - While it stays in use, no route lowers what's due, except by one when he's prompted with it and
-     recognized. A miss makes three due. A hearing counts even if its words are later called noise,
-     so passing doesn't prove that any of a command's triggers was ever heard.
+     recognized. A miss makes three due.
    - A draft's command that costs 8 or more needs confirmation. A cheaper one follows its `ask`, as
      "Asking first" says above.
 6. **Privacy.** No route lets anyone but him and his installer change the actions, or read the
@@ -200,6 +200,9 @@ Proved:
 11. **Marks are silence.** Every answer and every use is taken for silence if it has a bracketed
     mark. Silence is a trigger, or is shared by two phrases, only if it's a phrase itself. That a
     phrase with no words is refused is only tested.
+12. **A pass rests on triggers.** A hearing only counts if its words are from then on a trigger for
+    that phrase. If a phrase in use ever loses a trigger, three hearings become due, so none of its
+    earlier ones count.
 
 **The proofs cover what the service works out, and what a route may save. It's only tested that a
 route does save what was worked out, and that its reply says the same.** So it's proved that no use

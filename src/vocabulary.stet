@@ -47,8 +47,8 @@ pub type Vocabulary {
   claim every method except [hear] { is_earned(old self, self, none) }
   claim every method { tests_new_phrases(old self, self) }
 
-  // **A pass rests on triggers.** A hearing only counts if it's a trigger, as `hear` claims. So if a
-  // phrase loses a trigger, none of its hearings so far may count.
+  // **A pass rests on triggers.** A hearing only counts if it's a trigger, as `hear` claims. So if
+  // a phrase loses a trigger, none of its hearings so far may count.
   claim every method { retests_lost_triggers(old self, self) }
 
   // **Nothing is forgotten.** No edit removes a mishearing from the record, or lowers its count.
@@ -447,15 +447,16 @@ pub fn Vocabulary.call_noise(edit self, phrase: Words, heard: Words) {
       == ((old @mishearings).is_noise(words) or (words == heard and heard != phrase))
   }
 
+  // A test is reopened exactly if its phrase has been heard as those words.
   claim every name, was in old @actions {
-    is_at_risk = was.phrase == phrase and heard != phrase
+    is_at_risk = heard != phrase and (old @mishearings).times(was.phrase, heard) > 0
     @actions.get(name) is some(now) and if is_at_risk { now.reopens(was) } else { now == was }
   }
 
   if heard == phrase { return }
   @mishearings.record_noise(heard)
   for _, edit action in @actions {
-    if action.phrase == phrase { action.test = action.test.reopened() }
+    if @mishearings.times(action.phrase, heard) > 0 { action.test = action.test.reopened() }
   }
 }
 

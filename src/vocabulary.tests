@@ -216,7 +216,18 @@ test "a phrase with ten mishearings takes no new one from a correction, but coun
   expect home.mishearings.times(bed, Words("9")) == 2
 }
 
-test "noise reopens its own phrase alone, and is a miss for any phrase but itself" {
+test "noise reopens every phrase that was heard as it, with no miss" {
+  var home = tested_home()
+  (bed, noise) = (Words("bed up"), Words("hello"))
+  for phrase in [bed, Words("call for help")] { home.mishearings.record(phrase, noise) }
+
+  home.actions["help"].test = Test { repeats_due: 1, misses: 2 }
+  home.call_noise(bed, noise)
+  expect home.actions.values().map(action => action.test)
+    == [Test { repeats_due: 3 }, Test { repeats_due: 0 }, Test { repeats_due: 3, misses: 2 }]
+}
+
+test "noise reopens no phrase that it only sounds like, and is a miss for any phrase but itself" {
   var home = tested_home()
   (bed, blinds, noise) = (Words("bed up"), Words("blinds up"), Words("call for kelp"))
   home.mishearings.record(bed, noise)
@@ -234,8 +245,10 @@ test "noise reopens its own phrase alone, and is a miss for any phrase but itsel
 
 test "a phrase's own words aren't recorded as noise" {
   var home = tested_home()
+  if each(true, false) { home.mishearings.record(Words("blinds up"), Words("bed up")) }
+  before = copy home
   home.call_noise(Words("bed up"), Words("bed up"))
-  expect home == tested_home()
+  expect home == before
 }
 
 fn Vocabulary.proposed(self, name: Str) -> List<Text> {
