@@ -1262,6 +1262,54 @@ test "a phrase that passed on words that turn out to be noise is tested again" w
   with_server(() => pass_on_noise(sign_up("sam"), sign_up("ida")))
 }
 
+fn say_and_correct(sam: TestClient, fitting: Str, heard: Str, meant: Str) {
+  expect correct(sam, fitting, says(sam, fitting, heard), meant).status() == 200
+}
+
+fn correct_ten_ways(sam: TestClient, ida: TestClient) -> Text {
+  fitting = new_fitting(sam, ida, [("nurse", 6, ["call nurse"]), ("lights-on", 1, ["lights on"])])
+  _ = sit_with(sam, fitting, [])
+  approve_draft(sam, fitting)
+  for word in "purse verse hearse worse curse norse horse terse nurses first".words() {
+    say_and_correct(sam, fitting, "call {word}", "nurse")
+  }
+
+  expect progress(sam, fitting, "nurse") == "testing 3"
+  nurse = "{fitting}/actions/nurse"
+  expect sam.get(nurse).int_at("mishearings.size") == 10
+  for heard in ["tall nurse", "call purse"] { say_and_correct(sam, fitting, heard, "nurse") }
+
+  expect sam.get(nurse).int_at("mishearings.size") == 10
+  expect sam.get(nurse).json_at("mishearings.0") == `{"heard":"call purse","times":2}`
+
+  kill()
+  start([])
+  expect answer(sam, fitting, start_sitting(sam, fitting, 1), "fall nurse").text_at("outcome")
+    == "misheard"
+  expect sam.get(nurse).int_at("mishearings.size") == 11
+  expect progress(sam, fitting, "nurse") == "testing 3"
+  _ = sit_with(sam, fitting, [])
+  expect sam.get("{fitting}/draft").json_at("commands.0.triggers") == `["call nurse","call purse"]`
+  fitting
+}
+
+fn correct_a_confusion(sam: TestClient, fitting: Str) {
+  say_and_correct(sam, fitting, "lights on", "nurse")
+  expect sam.get("{fitting}/actions/nurse").int_at("mishearings.size") == 12
+  expect of_each_action(sam, fitting, "status") == ["confused", "confused"]
+  expect sam.get("{fitting}/approval").json_at("confusions")
+    == `[{"actions":["nurse","lights-on"],"transcript":"lights on"}]`
+  expect verdict(says(sam, fitting, "lights on")) == "asking confused mistaken"
+}
+
+test "corrections don't rule a phrase out, and a confusion is shown however many came before"
+    with scenarios {
+  with_server(() => {
+    sam = sign_up("sam")
+    correct_a_confusion(sam, correct_ten_ways(sam, sign_up("ida")))
+  })
+}
+
 // The next tests find each route by themselves, starting from what this sets up.
 fn set_up_customer(name: Str) -> Customer {
   (speaker, spare) = (sign_up(name), log_in(name))
