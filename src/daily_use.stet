@@ -230,6 +230,16 @@ pub fn UseLog.correct(
       and home.mishearings.adds_only((old home).mishearings, given)
   }
 
+  // **No confusion goes unrecorded.** If the words could mean another approved command, the two
+  // share a transcript from now on, and so they're shown beside the list.
+  claim every wanted in approved.commands, other in approved.commands {
+    if succeeds
+        and @correction_since(old self)?.phrase == wanted.phrase
+        and home.mishearings.can_mean(result.heard, other.phrase) {
+      home.mishearings.shared_transcript(wanted.phrase, other.phrase) is not none
+    }
+  }
+
   use = @uncorrected(id)
   command = approved.commands.first_where(each => each.action == meant)
     else fail error.conflict("the approved list has no such action", code: "not_approved")

@@ -12,6 +12,7 @@ type Step =
   | chatter
   | answer(UsesAgo, Bool)
   | correct(UsesAgo, ActionAt)
+  | correct_new_words(ActionAt)
   | call_noise(UsesAgo)
   | wait_half_a_minute
   | set_cost(ActionAt, Bool)
@@ -45,9 +46,11 @@ data Entry {
 }
 
 // A use's id is its position in `entries`. `misheard` pairs an action with what it was heard as.
+// `taught` has those pairs that were first recorded by a correction.
 data Diary {
   entries: List<Entry> = [],
   misheard: List<(Text, Text)> = [("nurse", "nurse"), ("nurse", "nurse")],
+  taught: List<(Text, Text)> = [],
   raised: Set<Text> = Set(),
   second: Int = 0,
 }
@@ -72,6 +75,24 @@ fn Diary.state(self, at: Int) -> UseState {
   if is_overtaken or @second >= entry.second + 60 { :lapsed } else { :asking }
 }
 
+fn Diary.can_mean(self, heard: Str, action: Str) -> Bool {
+  action_for(heard) == action or @misheard.has((action, heard))
+}
+
+fn Diary.teach(edit self, action: Str, heard: Str) {
+  if not @misheard.has((action, heard)) {
+    is_news = names.any(other => {
+      @can_mean(heard, other)
+        and not transcripts.any(each => @can_mean(each, action) and @can_mean(each, other))
+    })
+
+    if @taught.count(pair => pair.0 == action) >= 10 and not is_news { return }
+    @taught.push((action, heard))
+  }
+
+  @misheard.push((action, heard))
+}
+
 // Notes a correction, or with no `meant` a call of noise. Returns the refusal's code, or "".
 fn Diary.correct(edit self, at: Int, meant: Text?) -> Text {
   heard = copy @entries[at].heard
@@ -80,7 +101,7 @@ fn Diary.correct(edit self, at: Int, meant: Text?) -> Text {
 
   if @state(at) is :asking { @entries[at].yes = false }
   @entries[at].is_corrected = true
-  if meant is some(action) { @misheard.push((action, heard)) }
+  if meant is some(action) { @teach(action, heard) }
   ""
 }
 
@@ -112,6 +133,10 @@ fn take_step(edit log: UseLog, edit diary: Diary, edit world: Situation, step: S
       code =
         refusal(() => log.correct(edit world.home, world.approved, "{at}", names[meant], world.now))
       expect code == diary.correct(at, names[meant])
+    }
+    :correct_new_words(meant) => for _ in 0..9 {
+      say(edit log, edit diary, world, "mumble {diary.entries.size}")
+      take_step(edit log, edit diary, edit world, :correct(0, meant))
     }
     :call_noise(ago) => {
       at = Size.of(latest - ago) else return
@@ -150,6 +175,9 @@ fn check_uses(log: UseLog, diary: Diary, world: Situation) {
   }
 
   for at, name in names {
+    misheard = diary.misheard.filter(pair => pair.0 == name).map(pair => pair.1)
+    expect Set.of(world.home.mishearings.of(Words(phrases[at])).map(heard => heard.text))
+      == Set.of(misheard)
     for heard in transcripts {
       expect world.home.mishearings.times(Words(phrases[at]), Words(heard))
         == diary.misheard.count(pair => pair == (name, heard))
@@ -166,6 +194,7 @@ test "whatever happens at home, each use stands as the diary says" (steps: List<
     for name, action in world.home.actions {
       was = before.actions[name].test
       expect action.test.repeats_due >= was.repeats_due
+      expect world.home.status(name) is not :unreliable
 
       // Removing an action isn't daily use, and starts again the tests of those that resemble it.
       is_restarted = step is :remove(at)

@@ -51,6 +51,13 @@ pub type Vocabulary {
   // a phrase loses a trigger, none of its hearings so far may count.
   claim every method { retests_lost_triggers(old self, self) }
 
+  // **Only a sitting rules a phrase out.**
+  claim every method except [hear] {
+    every phrase: Words {
+      @mishearings.is_hopeless(phrase) == (old @mishearings).is_hopeless(phrase)
+    }
+  }
+
   // **Nothing is forgotten.** No edit removes a mishearing from the record, or lowers its count.
   claim every method { @mishearings.extends(old @mishearings) }
 
