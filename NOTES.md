@@ -24,6 +24,8 @@
     confusion.
 12. Every hearing that counts toward a command's passing is one of its triggers in the list that I'm
     shown.
+13. A correction never makes a phrase unreliable, and if it's accepted, any confusion that it reveals
+    between approved commands is shown.
 
 ## Other rules
 - If one transcript was ever recorded for two of the phrases in use, or for one and is the other's
@@ -37,7 +39,6 @@
   misheard least come first, and then those that resemble fewest others.
 - Mishearings stay with their phrase for the life of the fitting, even if its action is removed. So
   two phrases that were confused once can't be used together again.
-- A phrase that has been misheard in 10 different ways is unreliable for good.
 - Silence is a miss, but never a trigger or a confusion.
 - A new mishearing of a phrase in use also makes three more hearings due for any other that it could
   be taken for.
@@ -56,7 +57,7 @@
   phrases of up to 60 characters, and a sitting 1 to 100 prompts.
 - Once a fitting has 2,000 different mishearings, answers and corrections are still recorded, but no
   new phrase is proposed or taken. He has to finish with the phrases in use, remove an action, or
-  start another fitting.
+  start another fitting. Those that corrections recorded count toward the 2,000.
 - An action's name is 1 to 60 lower-case letters, digits, hyphens or underscores.
 - "Wi-Fi" and "WiFi", or "bed up" and "bedup", are two transcripts, and may trigger two actions.
 - The numbers in README.md's rules for resemblance and confirmation are guesses that haven't been
@@ -71,8 +72,8 @@
   phrase, three hearings also become due for any other that they could be taken for.
 - A retry gets its first reply for a day, even if that use has since changed or been forgotten.
   After a day it's a new request.
-- A correction that isn't recorded, because its phrase has 10 different mishearings, moves no test.
-  The words still ask, for `mistaken`, if they're a trigger.
+- A correction that isn't recorded, because corrections have taught its phrase 10 mishearings, moves
+  no test. The words still ask, for `mistaken`, if they're a trigger.
 - A removed action has no cost, even if it had been raised to 8. It only asks for `costly` if its
   approved command needs confirmation.
 - An action's `ask` lasts through any edit, even one that replaces all its phrases, and through a

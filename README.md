@@ -117,7 +117,9 @@ that the list lacks.
   noise.
 - **Status.** An action is `testing`, `passed`, `confused` (it shares a transcript with another) or
   `unreliable` (its test had three misses: silence, noise or a new mishearing). The last two aren't
-  prompted. Replace a confused phrase, and replace or retest an unreliable one.
+  prompted. Replace a confused phrase, and replace or retest an unreliable one. A phrase is
+  `unreliable` for good once 10 of its different mishearings were first recorded in sittings. Silence
+  is one of those, and a mishearing that a correction recorded first isn't.
 - **The list.** A command's `triggers` are its phrase and the mishearings that came more than once,
   apart from noise.
 - **Asking first.** An action's `ask` decides whether its command in the draft `needs_confirmation`.
@@ -139,8 +141,11 @@ that the list lacks.
   `declined`. It's `lapsed` after 60 seconds, or once a later use triggers any command.
 - **Corrections.** The words become one mishearing of the approved phrase that he meant, so the
   installer can then see them. If they're new for a phrase in use, three hearings become due for it
-  and for any that they could be taken for, with no miss. A phrase with 10 different mishearings
-  takes no new one this way.
+  and for any that they could be taken for, with no miss. Corrections may record 10 different
+  mishearings of their own for a phrase. Past that, new words are recorded only if they make it share
+  a transcript with another approved phrase that it shared none with. Otherwise the correction
+  succeeds and nothing is learned, so the same words corrected to another action later don't show
+  the two as confused. A repeat is always counted.
 - **Noise.** If the words are the command's own phrase, they only become `mistaken`. Otherwise three
   hearings also become due, with no miss, for every phrase in use that has them on record as a
   mishearing. The words are then noise for good: as any phrase's mishearing, they're no draft's
@@ -156,8 +161,7 @@ Proved:
    and the mishearings that came more than once, apart from silence and noise. No route saves an
    answer without its mishearing, or makes one up. None forgets a mishearing, or that it's noise,
    while the fitting exists. If two approved commands come to share a recorded transcript, they're
-   shown beside the list. But once a phrase has 10 different mishearings, a correction records no
-   new one.
+   shown beside the list.
 2. **Retesting.** When an action gains, changes or loses its phrase, every other phrase that
    resembles the old or the new one starts its test again, and the others are left alone.
 3. **Short sittings.** A sitting never holds more prompts than the number that he sent. No route
@@ -203,6 +207,9 @@ Proved:
 12. **A pass rests on triggers.** A hearing only counts if its words are from then on a trigger for
     that phrase. If a phrase in use ever loses a trigger, three hearings become due, so none of its
     earlier ones count.
+13. **Corrections do no harm.** Nothing but an answer in a sitting rules a phrase out, and by 8 a
+    correction adds no miss. If an accepted correction's words are another approved command's
+    phrase, or are on record for it, the two share a transcript from then on, so by 1 they're shown.
 
 **The proofs cover what the service works out, and what a route may save. It's only tested that a
 route does save what was worked out, and that its reply says the same.** So it's proved that no use

@@ -38,10 +38,10 @@ test "a mishearing that recurs is a trigger, but not a stray one, or silence" {
 test "noise is never a trigger again, however often it comes, unless it's a phrase itself" {
   var home = passed_home([("call nurse", 1)])
   (phrase, noise) = (Words("call nurse"), Words("nurse"))
-  for _ in 0..2 { home.correct(phrase, noise) }
+  for _ in 0..2 { home.correct(phrase, noise, []) }
 
   home.call_noise(phrase, noise)
-  home.correct(phrase, noise)
+  home.correct(phrase, noise, [])
   home.say("call nurse", ["nurse", "call nurse", "call nurse", "call nurse"])
   expect draft(home).commands[0].triggers == [phrase]
 
@@ -175,7 +175,7 @@ fn report(edit home: Vocabulary, edit diary: Diary, slot: Slot, at: TranscriptAt
     }
   } else {
     if not diary.answers.has((said, heard)) { diary.streaks[said] = [] }
-    home.correct(Words(said), Words(heard))
+    home.correct(Words(said), Words(heard), [])
     diary.answers.push((said, heard))
   }
 }

@@ -245,7 +245,7 @@ pub fn UseLog.correct(
     else fail error.conflict("the approved list has no such action", code: "not_approved")
 
   if use.heard.is_silence() or use.action == command.action { fail not_a_mistake() }
-  home.correct(command.phrase, use.heard)
+  home.correct(command.phrase, use.heard, approved.commands.map(each => each.phrase))
   @save_correction(id, :meant(command.phrase), now)
 }
 
@@ -259,6 +259,10 @@ pub fn UseLog.call_noise(
 ) -> Use {
   claim if succeeds {
     @only_corrects(old self, id, now) and @by_id.get(id) == result
+  }
+
+  claim every situation: Situation {
+    if succeeds { @may_follow(old self, situation) }
   }
 
   claim keeps_tests(old home, home)

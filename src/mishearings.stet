@@ -2,7 +2,7 @@
 import server/store
 import ./words { Sound, Words }
 
-// A phrase that has been misheard in this many different ways is given up on.
+// A phrase is given up on once sittings have found this many different mishearings of it.
 pub const max_per_phrase = 10
 
 // What the recognizer made of one phrase, on one occasion.
@@ -11,7 +11,13 @@ pub data Hearing { phrase: Words, heard: Words }
 // How often each phrase was heard as something else, or as silence. Records are kept by phrase and
 // never removed, so dropping a phrase and choosing it again doesn't hide its past. `noise` has the
 // mishearings that have also come when he gave no command, and they're never removed either.
-pub type Mishearings { by_phrase: Map<Words, Map<Words, Size>> = Map(), noise: Set<Words> = Set() }
+// `taught` counts how many of a phrase's different mishearings were first recorded by a correction.
+pub type Mishearings {
+  by_phrase: Map<Words, Map<Words, Size>> = Map(),
+  noise: Set<Words> = Set(),
+  taught: Map<Words, Size> = Map(),
+}
+
 pub Mishearings is Equal
 pub Mishearings is store.Row
 
@@ -50,6 +56,15 @@ pub fn Mishearings.record(edit self, phrase: Words, heard: Words) {
   edit counts = @by_phrase.get_or_insert(phrase, Map())
   counts.get_or_insert(heard, 0) += 1
 }
+
+pub fn Mishearings.record_correction(edit self, phrase: Words, heard: Words) {
+  claim every said: Words { @is_hopeless(said) == (old self).is_hopeless(said) }
+
+  if @by_phrase.get(phrase)?.has(heard) != true { @taught.get_or_insert(phrase, 0) += 1 }
+  @record(phrase, heard)
+}
+
+pub fn Mishearings.taught_count(self, phrase: Words) -> Size { @taught.get(phrase) else 0 }
 
 pub fn Mishearings.record_noise(edit self, heard: Words) { @noise.add(heard) }
 
@@ -110,7 +125,9 @@ fn times_in(answer: Hearing?, phrase: Words, heard: Words) -> Int {
 // The number of different mishearings, over all phrases.
 pub fn Mishearings.size(self) -> Int { @by_phrase.map((_, counts) => counts.size).sum() }
 
-pub fn Mishearings.is_hopeless(self, phrase: Words) -> Bool { @of(phrase).size >= max_per_phrase }
+pub fn Mishearings.is_hopeless(self, phrase: Words) -> Bool {
+  (@by_phrase.get(phrase)?.size else 0) - @taught_count(phrase) >= max_per_phrase
+}
 
 // The phrase itself, and then each transcript that was recorded for it.
 pub fn Mishearings.transcripts(self, phrase: Words) -> List<Words> {
@@ -188,6 +205,14 @@ pub fn Mishearings.shared_transcript(self, one: Words, other: Words) -> Words? {
 fn Mishearings.is_transcript_of(self, transcript: Words, phrase: Words) -> Bool {
   transcript == phrase
     or (not transcript.is_silence() and @by_phrase.get(phrase)?.has(transcript) == true)
+}
+
+// Whether `heard`, as a mishearing of `phrase`, would be the first transcript that it shares with
+// `other`.
+pub fn Mishearings.would_confuse(self, phrase: Words, heard: Words, other: Words) -> Bool {
+  claim result == (@can_mean(heard, other) and @shared_transcript(phrase, other) is none)
+
+  @is_transcript_of(heard, other) and @shared_transcript(phrase, other) is none
 }
 
 // Whether `heard` could be taken for `phrase`, because it has come from it or sounds like it.

@@ -285,7 +285,7 @@ test "a correction adds its own mishearing, once" {
   broken = broken_rule(before, "sam", state => {
     state.correct("van on", "fan")
     var home = state.home()
-    home.correct(Words("fan on"), Words(each("van on", "hello")))
+    home.correct(Words("fan on"), Words(each("van on", "hello")), [])
     state.save_home(home)
   })
 

@@ -8,8 +8,12 @@ pub const max_actions = 100
 
 // A fitting with this many different mishearings takes no new phrase. That bounds the record
 // without refusing an answer or a correction, since each phrase in use or in the approved list
-// takes only a few more.
+// takes only a few more, and one for each approved phrase that it turns out to be confused with.
 const max_mishearings = 2_000
+
+// Once corrections have recorded this many different mishearings of a phrase, they only add those
+// that reveal a confusion.
+const max_taught = 10
 
 // A test is failed by this many misses, each of which is a silence, noise or a new mishearing.
 const max_misses = 3
@@ -417,14 +421,20 @@ spec fn Action.reopens(self, was: Action) -> Bool {
 }
 
 // Records that `phrase` was misheard at home. That isn't a try in any test, so it's neither a
-// recognition nor a miss.
-pub fn Vocabulary.correct(edit self, phrase: Words, heard: Words) {
+// recognition nor a miss. `approved` has the phrases of the approved list.
+pub fn Vocabulary.correct(edit self, phrase: Words, heard: Words, approved: [Words]) {
   require heard != phrase, not heard.is_silence()
   claim @mishearings.adds_only(old @mishearings, Hearing { phrase, heard })
 
-  // It's recorded, unless it would be the phrase's eleventh.
+  // It's recorded, unless corrections have taught the phrase ten already, and it's no news of a
+  // confusion.
   claim (@mishearings.times(phrase, heard) > (old @mishearings).times(phrase, heard))
-    == ((old @mishearings).times(phrase, heard) > 0 or (old @mishearings).of(phrase).size < 10)
+    == ((old @mishearings).times(phrase, heard) > 0
+      or (old @mishearings).taught_count(phrase) < 10
+      or any other in approved {
+        (old @mishearings).can_mean(heard, other)
+          and (old @mishearings).shared_transcript(phrase, other) is none
+      })
 
   // A test is reopened exactly if a new mishearing of a phrase in use could be taken for its own.
   claim every name, was in old @actions {
@@ -436,8 +446,13 @@ pub fn Vocabulary.correct(edit self, phrase: Words, heard: Words) {
   }
 
   is_new = @mishearings.times(phrase, heard) == 0
-  if is_new and @mishearings.is_hopeless(phrase) { return }
-  @mishearings.record(phrase, heard)
+  if is_new
+      and @mishearings.taught_count(phrase) >= max_taught
+      and not approved.any(other => @mishearings.would_confuse(phrase, heard, other)) {
+    return
+  }
+
+  @mishearings.record_correction(phrase, heard)
   if not is_new or not @is_in_use(phrase) { return }
 
   // Now that the words are on its record, the phrase itself is one that they could be taken for.

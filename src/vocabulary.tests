@@ -185,13 +185,13 @@ test "a new correction reopens its phrase and those at risk, and a repeat moves 
   for _, edit action in home.actions { action.test.misses = 2 }
 
   (blinds, heard) = (Words("blinds up"), Words("all four help"))
-  home.correct(blinds, heard)
+  home.correct(blinds, heard, [])
   expect (home.due("bed"), home.due("blinds"), home.due("help")) == (0, 3, 3)
   expect home.actions.all((_, action) => action.test.misses == 2)
 
   expect home.hear(blinds, heard) == :familiar
   before = copy home.actions
-  home.correct(blinds, heard)
+  home.correct(blinds, heard, [])
   expect home.actions == before and home.mishearings.times(blinds, heard) == 3
 }
 
@@ -199,21 +199,54 @@ test "a correction for a replaced phrase is recorded, and moves no test" {
   var home = tested_home()
   home.choose_phrase("blinds", Words("open the shades"))
   before = copy home.actions
-  home.correct(Words("blinds up"), Words("call for help"))
+  home.correct(Words("blinds up"), Words("call for help"), [])
   expect home.actions == before
   expect home.choose_phrase("blinds", Words("blinds up")) fails error.Error { status: 409, .. }
 }
 
-test "a phrase with ten mishearings takes no new one from a correction, but counts a repeat" {
+test "corrections teach a phrase ten mishearings, whatever sittings found, and count any repeat" {
+  var home = tested_home()
+  (bed, from_sittings) = (Words("bed up"), each(0, 9, 10))
+  for number in 0..from_sittings { home.mishearings.record(bed, Words("sitting {number}")) }
+  for number in 0..10 { home.correct(bed, Words("{number}"), [bed]) }
+
+  expect home.mishearings.of(bed).size == from_sittings + 10
+  expect home.status("bed") == if from_sittings == 10 { :unreliable } else { :testing }
+
+  // "Call for help" is in use, but he hasn't approved it.
+  before = copy home
+  home.correct(bed, Words(each("hello", "call for help")), [bed])
+  expect home == before
+  home.correct(bed, Words("9"), [bed])
+  expect home.mishearings.times(bed, Words("9")) == 2
+}
+
+test "past ten, a correction records only the first transcript that's shared with each command" {
+  var home = tested_home()
+  (bed, blinds, help) = (Words("bed up"), Words("blinds up"), Words("call for help"))
+  approved = [bed, blinds, help]
+  for heard in ["", "hello"] { home.mishearings.record(help, Words(heard)) }
+
+  home.mishearings.record(bed, Words(""))
+  for number in 0..10 { home.correct(bed, Words("{number}"), approved) }
+
+  (first, second) = each((help, Words("hello")), (Words("hello"), help))
+  for heard in [first, second, blinds] { home.correct(bed, heard, approved) }
+
+  expect home.mishearings.of(bed)[11..] == [first, blinds]
+  expect home.status("help") == :confused and home.due("help") == 3
+}
+
+test "a mishearing counts toward ruling a phrase out only if a sitting recorded it first" {
   var home = tested_home()
   bed = Words("bed up")
-  for number in 0..10 { home.correct(bed, Words("{number}")) }
-
-  before = copy home
-  home.correct(bed, Words("call for help"))
-  expect home == before and home.status("bed") == :unreliable
-  home.correct(bed, Words("9"))
-  expect home.mishearings.times(bed, Words("9")) == 2
+  home.correct(bed, Words("taught"), [])
+  home.say("bed", ["taught", "", "1", "2", "3", "4", "5", "6", "7", "8"])
+  home.correct(bed, Words("8"), [])
+  home.retest("bed")
+  expect home.status("bed") == :testing
+  home.say("bed", ["9"])
+  expect home.status("bed") == :unreliable
 }
 
 test "noise reopens every phrase that was heard as it, with no miss" {
