@@ -1310,6 +1310,33 @@ test "corrections don't rule a phrase out, and a confusion is shown however many
   })
 }
 
+fn say_a_dropped_phrase(sam: TestClient, ida: TestClient) -> Text {
+  actions: List<(Text, Int, List<Text>)> = [
+    ("bed-up", 3, ["bed up"]),
+    ("blinds-up", 1, ["blinds up", "let the sun in"]),
+  ]
+  fitting = new_fitting(sam, ida, actions)
+  _ = sit_with(sam, fitting, [("blinds up", "bed up")])
+  _ = choose(ida, fitting, "blinds-up", "let the sun in")
+  _ = sit_with(sam, fitting, [])
+  approve_draft(sam, fitting)
+
+  use = says(sam, fitting, "blinds up")
+  expect verdict(use) == "ignored"
+  expect is_refused(correct(sam, fitting, use, "fan"), "not_approved")
+  refused = correct(sam, fitting, use, "blinds-up")
+  expect is_refused(refused, "unusable_phrase") and refused.text_at("message").contains("bed-up")
+  expect sam.get("{fitting}/uses").json_at("uses.0") == use.body
+  expect of_each_action(sam, fitting, "status") == ["passed", "passed"]
+  expect sam.get("{fitting}/actions/blinds-up").json_at("mishearings") == "[]"
+  say_and_correct(sam, fitting, "let the son in", "blinds-up")
+  fitting
+}
+
+test "a correction can't bring back a phrase that's heard as another command" with scenarios {
+  with_server(() => { _ = say_a_dropped_phrase(sign_up("sam"), sign_up("ida")) })
+}
+
 // The next tests find each route by themselves, starting from what this sets up.
 fn set_up_customer(name: Str) -> Customer {
   (speaker, spare) = (sign_up(name), log_in(name))
