@@ -240,6 +240,16 @@ pub fn UseLog.correct(
     }
   }
 
+  // **No way back for a confused phrase.** Ignored words aren't learned for one command if saying
+  // them has been known to trigger another.
+  claim every other in approved.commands, trigger in other.triggers {
+    if succeeds and result.action is none and other.action != meant {
+      (old home).mishearings.times(result.heard, trigger) == 0
+    }
+  }
+
+  claim if fails { identical(self, old self) and identical(home, old home) }
+
   use = @uncorrected(id)
   command = approved.commands.first_where(each => each.action == meant)
     else fail error.conflict("the approved list has no such action", code: "not_approved")

@@ -1,10 +1,21 @@
 // These tests live with a list at random, and check each use against a diary that's never trimmed.
 const names: List<Text> = ["bed", "nurse", "lights"]
 const phrases: List<Text> = ["bed up", "call nurse", "lights on"]
-const transcripts: List<Text> = ["bed up", "call nurse", "lights on", "nurse", "hello", ""]
+
+const transcripts: List<Text> = [
+  "bed up", "call nurse", "lights on", "nurse", "hello", "", "blinds up", "purse", "help",
+]
+
+// Phrases that were tried and dropped, each with what it was heard as.
+const dropped: List<(Text, Text)> = [
+  ("blinds up", "bed up"),
+  ("purse", "nurse"),
+  ("help", "hello"),
+  ("help", ""),
+]
 
 type ActionAt = Int where 0 <= it < 3
-type TranscriptAt = Int where 0 <= it < 6
+type TranscriptAt = Int where 0 <= it < 9
 type UsesAgo = Int where 0 <= it < 3
 
 type Step =
@@ -27,6 +38,7 @@ fn first_situation() -> Situation {
     home.put_action(name, if at == 0 { 8 } else { 1 }, [Words(phrases[at])])
   }
 
+  for (phrase, heard) in dropped { _ = home.hear(Words(phrase), Words(heard)) }
   for _ in 0..2 { _ = home.hear(Words("call nurse"), Words("nurse")) }
   for phrase in phrases + phrases + phrases { _ = home.hear(Words(phrase), Words(phrase)) }
 
@@ -98,6 +110,9 @@ fn Diary.correct(edit self, at: Int, meant: Text?) -> Text {
   heard = copy @entries[at].heard
   if @entries[at].is_corrected { return "already_corrected" }
   if heard == "" or meant == action_for(heard) { return "not_a_mistake" }
+  if dropped.any(pair => pair.0 == heard and action_for(pair.1) is some(other) and meant != other) {
+    return "unusable_phrase"
+  }
 
   if @state(at) is :asking { @entries[at].yes = false }
   @entries[at].is_corrected = true
