@@ -66,7 +66,8 @@
 - A use keeps the reasons that it had when it was heard. One that's asking has lapsed at exactly 60
   seconds, by the server's clock.
 - A correction or a call of noise is refused first for an unknown use, then as `already_corrected`,
-  then for an action that the list lacks, and last as `not_a_mistake`.
+  then for an action that the list lacks, then as `not_a_mistake`, and last as `unusable_phrase`.
+  That one refuses even words that are already on record for the phrase that he meant.
 - Words that he called noise still count for confusions and resemblance, and still work as a phrase
   of their own. A sitting records them as it does any mishearing, so if they're new for the prompted
   phrase, three hearings also become due for any other that they could be taken for.

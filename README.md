@@ -95,8 +95,8 @@ action when `POST /uses` or a confirmation returns `run`, and once for each `id`
 correction and the list all show that same use as `run` again. These five routes give 409
 `not_approved` until there's an approved list, and 404 for a use that's no longer listed. The other
 refusals are 409 `not_asking`, `already_corrected`, `not_a_mistake` (for silence, for meaning the
-action that was triggered, or for calling an ignored use noise) and `not_approved` for an action
-that the list lacks.
+action that was triggered, or for calling an ignored use noise), `not_approved` for an action that
+the list lacks, and `unusable_phrase` for a dropped phrase, as below.
 
 ## How it decides
 
@@ -146,6 +146,10 @@ that the list lacks.
   a transcript with another approved phrase that it shared none with. Otherwise the correction
   succeeds and nothing is learned, so the same words corrected to another action later don't show
   the two as confused. A repeat is always counted.
+- **Dropped phrases.** Correcting an `ignored` use gets 409 `unusable_phrase` if its words are a
+  phrase that's on record as misheard as a trigger of an approved command other than `meant`. The
+  message names such a command, and nothing changes. **Sittings can still teach those words:** if
+  they're heard twice for another phrase's prompt, they become its trigger, with no warning.
 - **Noise.** If the words are the command's own phrase, they only become `mistaken`. Otherwise three
   hearings also become due, with no miss, for every phrase in use that has them on record as a
   mishearing. The words are then noise for good: as any phrase's mishearing, they're no draft's
@@ -210,6 +214,8 @@ Proved:
 13. **Corrections do no harm.** Nothing but an answer in a sitting rules a phrase out, and by 8 a
     correction adds no miss. If an accepted correction's words are another approved command's
     phrase, or are on record for it, the two share a transcript from then on, so by 1 they're shown.
+    No correction of an ignored use is accepted if saying its words has been known to trigger
+    another approved command than the one that he meant, and a refused correction changes nothing.
 
 **The proofs cover what the service works out, and what a route may save. It's only tested that a
 route does save what was worked out, and that its reply says the same.** So it's proved that no use
@@ -224,7 +230,7 @@ Also only tested:
 - How text is normalized, which words sound alike, when a phrase has been misheard in too many ways,
   that a confused or unreliable one isn't prompted, and the order of prompts and replacements.
 - That the routes accept valid requests, and pass on an action's cost and phrases.
-- When a correction or a call of noise is refused.
+- When else a correction or a call of noise is refused, and what the refusal says.
 - The order of uses and of their reasons, and that the latest 100 are kept. Random days of use are
   checked against a plain diary.
 - That no route tells a stranger that a fitting exists, or a dismissed installer what has happened

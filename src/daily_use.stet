@@ -255,8 +255,23 @@ pub fn UseLog.correct(
     else fail error.conflict("the approved list has no such action", code: "not_approved")
 
   if use.heard.is_silence() or use.action == command.action { fail not_a_mistake() }
+  if use.action is none and endangered(approved, home, use.heard, meant) is some(other) {
+    fail error.with_sentence(
+      error.conflict("that phrase has been heard as another command", code: "unusable_phrase"),
+      `that phrase has been heard as a trigger of {action}`,
+      [("action", other.action)],
+    )
+  }
+
   home.correct(command.phrase, use.heard, approved.commands.map(each => each.phrase))
   @save_correction(id, :meant(command.phrase), now)
+}
+
+// A command other than `meant` that saying `phrase` has been known to trigger.
+fn endangered(approved: CommandList, home: Vocabulary, phrase: Words, meant: Str) -> read Command? {
+  approved.commands.first_where(other => {
+    other.action != meant and other.triggers.any(heard => home.mishearings.times(phrase, heard) > 0)
+  })
 }
 
 // He gave no command, and the words came from the television, say.

@@ -200,6 +200,14 @@ fn check_uses(log: UseLog, diary: Diary, world: Situation) {
   }
 }
 
+test "a command's own phrase can be corrected, even if it has been heard as another command" {
+  var log = UseLog(), world = first_situation()
+  _ = world.home.hear(Words("lights on"), Words("bed up"))
+  _ = log.hear("use", Words("lights on"), world)
+  expect refusal(() => log.correct(edit world.home, world.approved, "use", "nurse", world.now))
+    == ""
+}
+
 test "whatever happens at home, each use stands as the diary says" (steps: List<Step>) {
   var log = UseLog(), diary = Diary {}, world = first_situation()
   for step in steps {

@@ -1337,6 +1337,30 @@ test "a correction can't bring back a phrase that's heard as another command" wi
   with_server(() => { _ = say_a_dropped_phrase(sign_up("sam"), sign_up("ida")) })
 }
 
+test "a dropped phrase may be corrected to the command that it's heard as, or taught in a sitting"
+    with scenarios {
+  with_server(() => {
+    sam = sign_up("sam")
+    fitting = say_a_dropped_phrase(sam, sign_up("ida"))
+    if each(true, false) {
+      use = says(sam, fitting, "blinds up")
+      expect correct(sam, fitting, use, "bed-up").status() == 200
+      expect is_refused(correct(sam, fitting, use, "blinds-up"), "already_corrected")
+      return
+    }
+
+    _ = sit_with(sam, fitting, [("let the sun in", "blinds up"), ("let the sun in", "blinds up")])
+    expect correct(sam, fitting, says(sam, fitting, "blinds up"), "blinds-up").body
+      == `{"error":"unusable_phrase","message":"that phrase has been heard as a trigger of bed-up"}`
+
+    // Once it's a trigger, its use isn't ignored, so the correction is no mistake.
+    approve_draft(sam, fitting)
+    use = says(sam, fitting, "blinds up")
+    expect use.text_at("action") == "blinds-up"
+    expect is_refused(correct(sam, fitting, use, "blinds-up"), "not_a_mistake")
+  })
+}
+
 // The next tests find each route by themselves, starting from what this sets up.
 fn set_up_customer(name: Str) -> Customer {
   (speaker, spare) = (sign_up(name), log_in(name))
