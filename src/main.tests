@@ -1159,16 +1159,19 @@ fn add_the_lights_again(sam: TestClient, ida: TestClient, fitting: Str) {
   expect verdict(says(sam, fitting, "Lights on")) == "asking costly"
 }
 
+fn live_with_choices() -> (TestClient, TestClient) {
+  (sam, ida, fitting) = live_with_first_list()
+  choose_always(sam, ida, fitting)
+  approve_always(sam, ida, fitting)
+  approve_never(sam, ida, fitting)
+  ask_despite_never(sam, ida, fitting)
+  edit_the_heating(ida, fitting)
+  add_the_lights_again(sam, ida, fitting)
+  (sam, ida)
+}
+
 test "each action asks as they chose, from when he approves it" with scenarios {
-  with_server(() => {
-    (sam, ida, fitting) = live_with_first_list()
-    choose_always(sam, ida, fitting)
-    approve_always(sam, ida, fitting)
-    approve_never(sam, ida, fitting)
-    ask_despite_never(sam, ida, fitting)
-    edit_the_heating(ida, fitting)
-    add_the_lights_again(sam, ida, fitting)
-  })
+  with_server(() => { _ = live_with_choices() })
 }
 
 // Starts another fitting of Sam's, in which Ida lists each action's name, cost and phrases.
@@ -1358,6 +1361,33 @@ test "a dropped phrase may be corrected to the command that it's heard as, or ta
     use = says(sam, fitting, "blinds up")
     expect use.text_at("action") == "blinds-up"
     expect is_refused(correct(sam, fitting, use, "blinds-up"), "not_a_mistake")
+  })
+}
+
+fn stay_signed_in(fitting: Str) {
+  sam = log_in("sam")
+  for month in 0..13 {
+    wait(29 * day)
+    expect verdict(says(sam, fitting, "bed up")) == "run"
+    if month == 6 { start([]) }
+  }
+
+  wait(31 * day)
+  expect says(sam, fitting, "bed up").status() == 401
+  again = log_in("sam")
+  expect verdict(says(again, fitting, "bed up")) == "run"
+  _ = again.post("/logout", "")
+  expect says(again, fitting, "bed up").status() == 401
+}
+
+test "one server takes him through all of those fittings, and then a year of use" with scenarios {
+  set_time_limit(120s)
+  with_server(() => {
+    (sam, ida) = live_with_choices()
+    hear_marks(sam, ida)
+    pass_on_noise(sam, ida)
+    correct_a_confusion(sam, correct_ten_ways(sam, ida))
+    stay_signed_in(say_a_dropped_phrase(sam, ida))
   })
 }
 
