@@ -237,7 +237,8 @@ Also only tested:
   since, and that such an installer's retry is refused. No proof stops a new route from showing a
   fitting's own name and people, or whether it has a sitting or a list.
 - Races, crashes and retries, in simulation. A script takes 100 actions with 900 long mishearings
-  through the built server, and then uses every command.
+  through the built server, uses every command, makes 1,000 corrections and approves the next list.
+- How long a sign-in lasts.
 
 The limits on sizes, which NOTES.md lists, are checked at run time. The rules in src/state.stet are
 checked at every change as well as proved, except that the approved list is the draft, which is only

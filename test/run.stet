@@ -22,7 +22,8 @@ data Use is Json { id: Text, action: Text?, state: Text, corrected: Bool }
 data Uses is Json { uses: List<Use> }
 
 const action_count = 100
-const mishearings_per_phrase = 9  // A tenth would rule the phrase out.
+const mishearings_per_phrase = 9   // A tenth would rule the phrase out.
+const corrections_per_phrase = 10  // An eleventh wouldn't be recorded.
 
 // Starts the server, and waits until it says that it's ready.
 fn start() -> exec.Child {
@@ -71,7 +72,7 @@ fn say(api: web.Client, id: Str, heard: Str) -> Use {
   api.post_json<Use>("/fittings/{id}/uses", json.object().put("heard", heard).finish())
 }
 
-// Gives each command, calls it noise, confirms it, and corrects a long mishearing to it.
+// Gives each command, calls it noise, confirms it, and corrects long mishearings to it.
 fn use_every_command(api: web.Client, id: Str, list: Commands, edit rng: random.Rng) {
   for command in list.commands {
     first = say(api, id, command.triggers[0])
@@ -82,9 +83,11 @@ fn use_every_command(api: web.Client, id: Str, list: Commands, edit rng: random.
     confirmed = api.post_json<Use>("/fittings/{id}/uses/{second.id}/confirmation", `{"yes":true}`)
     if confirmed.state != "run" { panic("a confirmed use is {confirmed.state}") }
 
-    misheard = say(api, id, gibberish(edit rng, 400))
     meant = json.object().put("meant", command.action).finish()
-    _ = api.post_json<Use>("/fittings/{id}/uses/{misheard.id}/correction", meant)
+    for _ in 0..corrections_per_phrase {
+      misheard = say(api, id, gibberish(edit rng, 400))
+      _ = api.post_json<Use>("/fittings/{id}/uses/{misheard.id}/correction", meant)
+    }
   }
 }
 
@@ -135,6 +138,15 @@ fn main() {
   server = start()
   if api.get_json<Commands>("/fittings/{id}/approval") != draft { panic("the approval is lost") }
   if api.get_json<Uses>("/fittings/{id}/uses") != latest { panic("the uses are lost") }
+
+  // All those corrections don't stand in the way of the next list.
+  sit(api, id, edit rng, edit misheard)
+  next = api.get_json<Commands>("/fittings/{id}/draft")
+  next_seen = json.object().put("fingerprint", next.fingerprint).finish()
+  if api.post_json<Commands>("/fittings/{id}/approval", next_seen).commands.size
+      != action_count - 1 {
+    panic("the next list lacks an action")
+  }
 
   // On Windows, :term is a kill.
   stopped = exec.stop(server, :term, 10s)
