@@ -33,6 +33,7 @@ claim never uses access.participant except [access.viewer, access.editor]
 claim never uses vocabulary.Vocabulary.choose_asking except [action_routes.choose_asking]
 claim never uses sitting.Sitting.start except [sitting_routes.start]
 claim never uses sitting.Sitting.answer except [sitting_routes.answer]
+claim never uses vocabulary.Vocabulary.hear except [sitting.Sitting.answer]
 claim never uses sitting.Sitting.stop except [sitting_routes.stop]
 claim never uses approval.Approval.new except [approval_routes.approve]
 claim never uses daily_use.UseLog.hear except [use_routes.hear]
