@@ -1,12 +1,11 @@
 # Notes
 
 ## Open questions
-- **Should `never` let an action that costs 8 or more run unasked?** The ticket makes no exception
-  for one, but it doesn't lift rule 5 either, so we keep the rule. The choice is taken and shown, but
-  while the action costs 8 or more, its draft command needs confirmation and its approved one asks,
-  for `costly`. To stop that, he lowers the cost and approves again.
+None.
 
 ## Rules that must always hold
+Data from an older build can fall short of 1, 11 and 12, as "Limits" in README.md says.
+
 1. Nothing that the recognizer has been recorded as hearing can mean two actions in my list.
 2. When a phrase changes, the phrases that resemble it are tested again, and I'm not asked to repeat
    the others.
@@ -24,8 +23,8 @@
     confusion.
 12. Every hearing that counts toward a command's passing is one of its triggers in the list that I'm
     shown.
-13. A correction never makes a phrase unreliable, and if it's accepted, any confusion that it reveals
-    between approved commands is shown.
+13. A correction never makes a phrase unreliable, and if it's accepted, any confusion that it
+    reveals between approved commands is shown.
 
 ## Other rules
 - If one transcript was ever recorded for two of the phrases in use, or for one and is the other's
@@ -77,5 +76,7 @@
   no test. The words still ask, for `mistaken`, if they're a trigger.
 - A removed action has no cost, even if it had been raised to 8. It only asks for `costly` if its
   approved command needs confirmation.
+- `never` doesn't let an action that costs 8 or more run unasked, by rule 5. The choice is taken and
+  shown, but its draft command needs confirmation and its approved one asks, for `costly`.
 - An action's `ask` lasts through any edit, even one that replaces all its phrases, and through a
   switch or a retest. A new action has `auto`, as does one that's removed and added again.

@@ -53,18 +53,13 @@ call $sam GET $f/uses
 `POST /join` and `POST /login` take a `name` and a `password`, and return a bearer `token`.
 `POST /logout` ends the session, and `DELETE /me` deletes the account. `POST /fittings` takes a
 `name` and makes the caller its speaker, and `GET /fittings` lists the caller's, 50 at a time (pass
-`next` as `?from=`). The rest are under `/fittings/:id`, and give 404 to anyone who has no part in it.
-
-**A sign-in lasts ten years** (3,650 days), unless it goes 30 days without a request. It also ends
-with a logout or the account's deletion, and a member's 21st ends the one that was used least
-recently. Its token then gets 401. If the server crashes, the requests of its last minute may not
-count as use. A sign-in from a build that gave only 30 days still ends then, so log in again once
-after upgrading.
+`next` as `?from=`). The rest are under `/fittings/:id`, and give 404 to anyone who has no part in
+it.
 
 | Route | Who | Body | What it does |
 |-|-|-|-|
 | `GET` | Both | | Shows the fitting |
-| `DELETE` | Speaker | | Deletes it, with all that it recorded |
+| `DELETE` | Speaker | | Deletes it, with its actions, sitting, list and uses. See "Limits" for what lingers |
 | `PUT /installer` | Speaker | `name` | Names the installer |
 | `DELETE /installer` | Both | | Dismisses the installer, or leaves |
 | `GET /actions` | Both | | Lists each action's phrase, `ask` and status |
@@ -90,6 +85,10 @@ after upgrading.
 A refusal looks like `{"error": "not_ready", "message": "…"}`. A write may be retried safely under
 the same `Idempotency-Key` header.
 
+**A sign-in lasts ten years** (3,650 days), unless it goes 30 days without a request. It also ends
+with a logout or the account's deletion, and a member's 21st ends the one that was used least
+recently. Its token then gets 401.
+
 A use has an `id`, `heard`, `action`, `state`, `reasons` and `corrected`. **The client runs the
 action when `POST /uses` or a confirmation returns `run`, and once for each `id`.** A retry, a
 correction and the list all show that same use as `run` again. These five routes give 409
@@ -100,15 +99,15 @@ the list lacks, and `unusable_phrase` for a dropped phrase, as below.
 
 ## How it decides
 
-- **Words.** Phrases and transcripts are put in Unicode's NFKC form and case-folded. Apostrophes are
-  dropped, and any other run of punctuation, symbols or spaces is one break between words. So
-  "Lights, on!" is "lights on", but "Wi-Fi" isn't "WiFi", and "2" isn't "two". `POST /uses` reads
-  them the same way.
+- **Words.** Phrases and transcripts are put in Unicode's NFKC form and case-folded. The apostrophes
+  ' ’ ‘ ´ and \` are dropped, and any other run of punctuation, symbols or spaces is one break
+  between words. So "Lights, on!" is "lights on", but "Wi-Fi" isn't "WiFi", and "2" isn't "two".
+  `POST /uses` reads them the same way.
 - **Silence.** A transcript that has a `[` with a `]` after it, or a `<` with a `>` after it, counts
-  wholly as silence, in sittings and uses alike. So does one with over 400 bytes of words. **A client
-  must send any other mark for unclear talk or noise as `""`.** Otherwise "(unk)", "\*noise\*" or a
-  full-width "［unk］" is read as a word, and can become a trigger. In a phrase, brackets are only
-  punctuation.
+  wholly as silence, in sittings and uses alike. So does one with over 400 bytes of words. **A
+  client must send any other mark for unclear talk or noise as `""`.** Otherwise "(unk)",
+  "\*noise\*" or a full-width "［unk］" is read as a word, and can become a trigger. In a phrase,
+  brackets are only punctuation.
 - **Resemblance.** Two phrases resemble each other if they share a transcript, if they sound alike,
   or if one was misheard as something that sounds like the other. Words sound alike if at most two
   fifths of a rough phonetic spelling differs, as with "blinds up" and "bed up".
@@ -118,8 +117,8 @@ the list lacks, and `unusable_phrase` for a dropped phrase, as below.
 - **Status.** An action is `testing`, `passed`, `confused` (it shares a transcript with another) or
   `unreliable` (its test had three misses: silence, noise or a new mishearing). The last two aren't
   prompted. Replace a confused phrase, and replace or retest an unreliable one. A phrase is
-  `unreliable` for good once 10 of its different mishearings were first recorded in sittings. Silence
-  is one of those, and a mishearing that a correction recorded first isn't.
+  `unreliable` for good once 10 of its different mishearings were first recorded in sittings.
+  Silence is one of those, and a mishearing that a correction recorded first isn't.
 - **The list.** A command's `triggers` are its phrase and the mishearings that came more than once,
   apart from noise.
 - **Asking first.** An action's `ask` decides whether its command in the draft `needs_confirmation`.
@@ -142,22 +141,57 @@ the list lacks, and `unusable_phrase` for a dropped phrase, as below.
 - **Corrections.** The words become one mishearing of the approved phrase that he meant, so the
   installer can then see them. If they're new for a phrase in use, three hearings become due for it
   and for any that they could be taken for, with no miss. Corrections may record 10 different
-  mishearings of their own for a phrase. Past that, new words are recorded only if they make it share
-  a transcript with another approved phrase that it shared none with. Otherwise the correction
-  succeeds and nothing is learned, so the same words corrected to another action later don't show
-  the two as confused. A repeat is always counted.
+  mishearings of their own for a phrase. Past that, new words are recorded only if they make it
+  share a transcript with another approved phrase that it shared none with. Otherwise the correction
+  succeeds without recording them. A repeat is always counted.
 - **Dropped phrases.** Correcting an `ignored` use gets 409 `unusable_phrase` if its words are a
   phrase that's on record as misheard as a trigger of an approved command other than `meant`. The
-  message names such a command, and nothing changes. **Sittings can still teach those words:** if
-  they're heard twice for another phrase's prompt, they become its trigger, with no warning.
+  message names such a command, and nothing changes.
 - **Noise.** If the words are the command's own phrase, they only become `mistaken`. Otherwise three
   hearings also become due, with no miss, for every phrase in use that has them on record as a
   mishearing. The words are then noise for good: as any phrase's mishearing, they're no draft's
   trigger, and in a sitting they're a miss with the outcome `noise`.
 
+## Limits
+
+- **Sittings can still teach a dropped phrase.** If "blinds up" is heard twice at the prompt for
+  "let the sun in", it becomes a trigger with no warning, though it has been heard as "bed up".
+- **Words that a correction didn't record are forgotten.** If he later corrects the same words to
+  another action, the two aren't shown as confused.
+- **Noise can be chosen as a phrase.** Words that he called noise are still proposed as a
+  replacement, with no warning. They can pass on one hearing, and run unasked once he approves.
+- **Some reasons to ask don't last.** If an action's cost was raised to 8 after approval and it's
+  then removed, its command stops asking for that. Any approval clears `mistaken`, even of the same
+  list.
+- **The apostrophe ʼ (U+02BC) is read as a letter.** So "donʼt" isn't "don't", and the two can be
+  different actions' phrases. A client should send ' in its place.
+- **Setting the server's clock back can reopen a question** that had timed out, and his yes then
+  runs it.
+- **Deleted words linger.** For a day, his retry of a keyed request gets its first reply, with the
+  words that were heard and any `run`, even if the fitting has been deleted. Forgotten uses, and
+  deleted fittings and accounts, stay readable in the data folder until the server next starts or
+  does its daily tidying.
+- **A crash can forget that a sign-in was used** in the minute before. Its 30 days then run from the
+  request before that.
+- **A journal that's cut short after a crash loses what was cut.** The server takes that for an
+  unfinished write, and starts with only a line in the log. Other damage to it is refused.
+- **Anyone may join, and so can fill the server's memory.** His commands can then get 507.
+
+After an upgrade, what a fitting has recorded or passed stands, and an older build refuses the data.
+- A sign-in from a build that gave only 30 days still ends then, so log in again once.
+- A phrase that passed on a mark such as "[unk]", or on words that were then called noise, is still
+  `passed`, though it may never work. Retest it. A recorded "unk" stays, as a trigger or a
+  confusion, but only that word matches it, and the mark doesn't.
+- Mishearings that were saved before corrections were counted apart all count as a sitting's. So a
+  phrase that was unreliable for good still is.
+- Words with ‘, ´ or \` that were saved before commit 3a1fc41 no longer match what's heard. Such a
+  command is ignored while it shows `passed`, and such a mishearing can become another action's
+  phrase with no confusion shown. Start a new fitting if one has any.
+
 ## What's proved, and what's tested
 
 The numbers are those of the rules in NOTES.md. "No route" covers routes that are added later too.
+The proofs are about this build's changes, and don't mend what an older one saved.
 
 Proved:
 1. **One meaning.** No transcript triggers two commands in a list, and there's no draft while any
@@ -211,7 +245,7 @@ Proved:
 12. **A pass rests on triggers.** A hearing only counts if its words are from then on a trigger for
     that phrase. If a phrase in use ever loses a trigger, three hearings become due, so none of its
     earlier ones count.
-13. **Corrections do no harm.** Nothing but an answer in a sitting rules a phrase out, and by 8 a
+13. **Corrections.** Nothing but an answer in a sitting rules a phrase out, and by 8 a
     correction adds no miss. If an accepted correction's words are another approved command's
     phrase, or are on record for it, the two share a transcript from then on, so by 1 they're shown.
     No correction of an ignored use is accepted if saying its words has been known to trigger
