@@ -88,14 +88,31 @@ fn choose(client: TestClient, fitting: Str, name: Str, phrase: Str) -> Reply {
   client.put("{fitting}/actions/{name}/phrase", json.object().put("phrase", phrase).finish())
 }
 
+// Returns the path of a new fitting, in which the installer has listed each action's name, cost and
+// phrases.
+fn new_fitting(
+  speaker: TestClient,
+  installer: TestClient,
+  actions: [(Text, Int, List<Text>)],
+) -> Text {
+  fitting = create_fitting(speaker)
+  _ = hire(speaker, fitting, installer.name)
+  for (name, cost, phrases) in actions {
+    expect put_action(installer, fitting, name, cost, phrases).status() == 200
+  }
+
+  fitting
+}
+
 // Sam is the speaker. Ida is the installer, and has listed three actions.
 fn set_up_home() -> (TestClient, TestClient, Text) {
   (sam, ida) = (sign_up("sam"), sign_up("ida"))
-  fitting = create_fitting(sam)
-  _ = hire(sam, fitting, "ida")
-  expect put_action(ida, fitting, "bed", 6, ["Bed up", "sit me upright"]).status() == 200
-  expect put_action(ida, fitting, "blinds", 2, ["Blinds up", "open the shades"]).status() == 200
-  expect put_action(ida, fitting, "help", 9, ["Call for help"]).status() == 200
+  fitting = new_fitting(sam, ida, [
+    ("bed", 6, ["Bed up", "sit me upright"]),
+    ("blinds", 2, ["Blinds up", "open the shades"]),
+    ("help", 9, ["Call for help"]),
+  ])
+
   (sam, ida, fitting)
 }
 
@@ -241,6 +258,28 @@ fn answer(client: TestClient, fitting: Str, prompted: Reply, heard: Str) -> Repl
   client.post("{fitting}/sitting/answers", body)
 }
 
+// One prompt's phrase, what was heard for it, and the outcome in the reply.
+data Turn { said: Text, heard: Text, outcome: Text }
+
+// Answers the prompt that's in the reply `prompted`, and each one after it. Returns those turns,
+// and how the sitting ended.
+fn finish_sitting(
+  speaker: TestClient,
+  fitting: Str,
+  prompted: Reply,
+  recognize: fn(Str) -> Text,
+) -> (List<Turn>, Text) {
+  var reply = copy prompted, turns = List<Turn>()
+  while reply.json_at("prompt") != "null" {
+    said = reply.text_at("prompt.phrase")
+    heard = recognize(said)
+    reply = answer(speaker, fitting, reply, heard)
+    turns.push(Turn { said, heard, outcome: reply.text_at("outcome") })
+  }
+
+  (turns, reply.text_at("ended"))
+}
+
 // Runs a sitting to its end, and returns the phrases that were prompted.
 fn sit(
   speaker: TestClient,
@@ -248,14 +287,26 @@ fn sit(
   max_prompts: Int,
   recognize: fn(Str) -> Text,
 ) -> List<Text> {
-  var reply = start_sitting(speaker, fitting, max_prompts), said = List<Text>()
-  while reply.json_at("prompt") != "null" {
-    phrase = reply.text_at("prompt.phrase")
-    reply = answer(speaker, fitting, reply, recognize(phrase))
-    said.push(phrase)
-  }
+  started = start_sitting(speaker, fitting, max_prompts)
+  finish_sitting(speaker, fitting, started, recognize).0.map(turn => turn.said)
+}
 
-  said
+// A recognizer that follows a script. Each pair is a phrase and what's heard at one of its prompts,
+// in order, and any later prompt is heard exactly.
+fn follow_script(edit script: List<(Text, Text)>, said: Str) -> Text {
+  script.remove(script.find_where(pair => pair.0 == said) else return said).1
+}
+
+// Runs a sitting until nothing is left to test, with `misheard` as the recognizer's script. Returns
+// the outcomes of those mishearings.
+fn sit_with(speaker: TestClient, fitting: Str, misheard: [(Text, Text)]) -> List<Text> {
+  var script = copy misheard
+  started = start_sitting(speaker, fitting, 30)
+  (turns, ending) =
+    finish_sitting(speaker, fitting, started, said => follow_script(edit script, said))
+
+  expect ending == "nothing_to_test"
+  turns.filter(turn => turn.heard != turn.said).map(turn => turn.outcome)
 }
 
 test "a sitting stops at the chosen number, even if the installer adds work" with scenarios {
@@ -547,19 +598,14 @@ fn use_states(speaker: TestClient, fitting: Str) -> List<Text> {
 // Every action has passed, and "nurse" has become a trigger for "call nurse".
 fn set_up_tested_home() -> (TestClient, TestClient, Text) {
   (sam, ida) = (sign_up("sam"), sign_up("ida"))
-  fitting = create_fitting(sam)
-  _ = hire(sam, fitting, "ida")
-  _ = put_action(ida, fitting, "bed-up", 8, ["bed up"])
-  _ = put_action(ida, fitting, "lights-on", 1, ["lights on"])
-  _ = put_action(ida, fitting, "lights-off", 3, ["lights off", "darkness please"])
-  _ = put_action(ida, fitting, "nurse", 6, ["call nurse"])
+  fitting = new_fitting(sam, ida, [
+    ("bed-up", 8, ["bed up"]),
+    ("lights-on", 1, ["lights on"]),
+    ("lights-off", 3, ["lights off", "darkness please"]),
+    ("nurse", 6, ["call nurse"]),
+  ])
 
-  var nurse_prompts = 0
-  _ = sit(sam, fitting, 30, said => {
-    if said == "call nurse" { nurse_prompts += 1 }
-    if said == "call nurse" and nurse_prompts <= 2 { "nurse" } else { said }
-  })
-
+  _ = sit_with(sam, fitting, [("call nurse", "nurse"), ("call nurse", "nurse")])
   (sam, ida, fitting)
 }
 
@@ -1030,17 +1076,14 @@ fn fit_again(sam: TestClient, ida: TestClient, fitting: Str) {
   _ = put_action(ida, fitting, "lights-off", 8, ["lights off", "darkness please"])
   expect verdict(says(sam, fitting, "lights off")) == "asking costly"
 
-  var reply = start_sitting(sam, fitting, 30), has_heard_noise = false
+  started = start_sitting(sam, fitting, 30)
   expect verdict(says(sam, fitting, "lights off")) == "asking costly sitting"
-  while reply.json_at("prompt") != "null" {
-    phrase = reply.text_at("prompt.phrase")
-    is_noise = phrase == "call nurse" and not has_heard_noise
-    reply = answer(sam, fitting, reply, if is_noise { "nurse" } else { phrase })
-    expect reply.text_at("outcome") == if is_noise { "noise" } else { "exact" }
-    if is_noise { has_heard_noise = true }
+  var script: List<(Text, Text)> = [("call nurse", "nurse")]
+  (turns, _) = finish_sitting(sam, fitting, started, said => follow_script(edit script, said))
+  expect script.is_empty()
+  for turn in turns {
+    expect turn.outcome == if turn.heard == "nurse" { "noise" } else { "exact" }
   }
-
-  expect has_heard_noise
 }
 
 fn approve_second_list(sam: TestClient, fitting: Str) {
@@ -1130,13 +1173,10 @@ fn approve_never(sam: TestClient, ida: TestClient, fitting: Str) {
 
 fn ask_despite_never(sam: TestClient, ida: TestClient, fitting: Str) {
   _ = ida.post("{fitting}/actions/nurse/retest", "")
-  var reply = start_sitting(sam, fitting, 5)
+  started = start_sitting(sam, fitting, 5)
   expect verdict(says(sam, fitting, "Heat up")) == "asking sitting"
-  for _ in 0..3 {
-    reply = answer(sam, fitting, reply, reply.text_at("prompt.phrase"))
-  }
-
-  expect reply.text_at("ended") == "nothing_to_test"
+  (turns, ending) = finish_sitting(sam, fitting, started, said => said)
+  expect turns.size == 3 and ending == "nothing_to_test"
 
   heat = says(sam, fitting, "Heat up")
   expect verdict(heat) == "run" and call_noise(sam, fitting, heat).status() == 200
@@ -1172,35 +1212,6 @@ fn live_with_choices() -> (TestClient, TestClient) {
 
 test "each action asks as they chose, from when he approves it" with scenarios {
   with_server(() => { _ = live_with_choices() })
-}
-
-// Starts another fitting of Sam's, in which Ida lists each action's name, cost and phrases.
-fn new_fitting(sam: TestClient, ida: TestClient, actions: [(Text, Int, List<Text>)]) -> Text {
-  fitting = create_fitting(sam)
-  _ = hire(sam, fitting, "ida")
-  for (name, cost, phrases) in actions {
-    expect put_action(ida, fitting, name, cost, phrases).status() == 200
-  }
-
-  fitting
-}
-
-// Runs a sitting to its end. Each of `misheard` is a phrase and what's heard at one of its prompts,
-// in order, and any later prompt is heard exactly. Returns the outcomes of those mishearings.
-fn sit_with(speaker: TestClient, fitting: Str, misheard: [(Text, Text)]) -> List<Text> {
-  var reply = start_sitting(speaker, fitting, 30), left = copy misheard, outcomes = List<Text>()
-  while reply.json_at("prompt") != "null" {
-    phrase = reply.text_at("prompt.phrase")
-    if left.find_where(pair => pair.0 == phrase) is some(at) {
-      reply = answer(speaker, fitting, reply, left.remove(at).1)
-      outcomes.push(reply.text_at("outcome"))
-    } else {
-      reply = answer(speaker, fitting, reply, phrase)
-    }
-  }
-
-  expect reply.text_at("ended") == "nothing_to_test"
-  outcomes
 }
 
 fn hear_marks(sam: TestClient, ida: TestClient) {
@@ -1314,11 +1325,11 @@ test "corrections don't rule a phrase out, and a confusion is shown however many
 }
 
 fn say_a_dropped_phrase(sam: TestClient, ida: TestClient) -> Text {
-  actions: List<(Text, Int, List<Text>)> = [
+  fitting = new_fitting(sam, ida, [
     ("bed-up", 3, ["bed up"]),
     ("blinds-up", 1, ["blinds up", "let the sun in"]),
-  ]
-  fitting = new_fitting(sam, ida, actions)
+  ])
+
   _ = sit_with(sam, fitting, [("blinds up", "bed up")])
   _ = choose(ida, fitting, "blinds-up", "let the sun in")
   _ = sit_with(sam, fitting, [])
@@ -1395,9 +1406,8 @@ test "one server takes him through all of those fittings, and then a year of use
 fn set_up_customer(name: Str) -> Customer {
   (speaker, spare) = (sign_up(name), log_in(name))
   installer = sign_up("{name}-installer")
-  fitting = create_fitting(speaker)
-  _ = hire(speaker, fitting, installer.name)
-  _ = put_action(installer, fitting, "bed", 6, ["{name} bed up", "{name} sit me upright"])
+  fitting =
+    new_fitting(speaker, installer, [("bed", 6, ["{name} bed up", "{name} sit me upright"])])
   _ = choose(installer, fitting, "bed", "{name} sit me upright")
   _ = set_ask(installer, fitting, "bed", "always")
   _ = put_action(installer, fitting, "help", 9, ["help {name}", "emergency", "nurse"])
