@@ -1,27 +1,18 @@
 // These tests run the real server on a simulated network, disk and clock.
-import json
 import tasks
 import server/access_test { Customer }
 import server/request_search
-import server/scenarios { Reply, TestClient, anonymous, as_user, day, kill, start, wait }
+import server/scenarios { Reply, TestClient, anonymous, day, kill, start, wait }
 import server/two_worlds
 import ./words { Words }
-
-fn with_server(scenario: fn()) { scenarios.run(main, scenario) }
-
-fn sign_up(name: Str) -> TestClient {
-  as_user(name).with_login(anonymous().post("/join", "name={name}&password={name}+password", :form))
+import ./scenes/requests {
+  answer, approve, approve_draft, call_noise, choose, confirm, correct, create_fitting, hire,
+  is_refused, log_in, of_each_action, progress, put_action, say_and_correct, says, set_ask, sign_up,
+  start_sitting, try_daily_routes, use_states, verdict,
 }
-
-fn log_in(name: Str) -> TestClient {
-  as_user(name)
-    .with_login(anonymous().post("/login", "name={name}&password={name}+password", :form))
-}
-
-// Returns the new fitting's path.
-fn create_fitting(speaker: TestClient) -> Text {
-  reply = speaker.post("/fittings", json.object().put("name", "{speaker.name}'s home").finish())
-  "/fittings/{reply.text_at("id")}"
+import ./scenes/set_up {
+  finish_sitting, follow_script, new_fitting, set_up_approved_home, set_up_home, set_up_tested_home,
+  sit, sit_with, with_server,
 }
 
 test "whoever creates a fitting is its speaker" with scenarios {
@@ -31,10 +22,6 @@ test "whoever creates a fitting is its speaker" with scenarios {
     expect sam.post("/fittings", `{"name":" "}`).status() == 400
     expect anonymous().post("/fittings", `{"name":"Apartment"}`).status() == 401
   })
-}
-
-fn hire(speaker: TestClient, fitting: Str, installer: Str) -> Reply {
-  speaker.put("{fitting}/installer", json.object().put("name", installer).finish())
 }
 
 test "an installer sees a fitting from being hired until being dismissed or leaving"
@@ -71,49 +58,6 @@ test "a fitting outlasts its installer's account" with scenarios {
     wait(1m)
     expect sam.get(fitting).json_at("installer") == "null"
   })
-}
-
-fn put_action(
-  client: TestClient,
-  fitting: Str,
-  name: Str,
-  cost: Int,
-  phrases: List<Text>,
-) -> Reply {
-  body = json.object().put("cost", cost).put("phrases", phrases).finish()
-  client.put("{fitting}/actions/{name}", body)
-}
-
-fn choose(client: TestClient, fitting: Str, name: Str, phrase: Str) -> Reply {
-  client.put("{fitting}/actions/{name}/phrase", json.object().put("phrase", phrase).finish())
-}
-
-// Returns the path of a new fitting, in which the installer has listed each action's name, cost and
-// phrases.
-fn new_fitting(
-  speaker: TestClient,
-  installer: TestClient,
-  actions: [(Text, Int, List<Text>)],
-) -> Text {
-  fitting = create_fitting(speaker)
-  _ = hire(speaker, fitting, installer.name)
-  for (name, cost, phrases) in actions {
-    expect put_action(installer, fitting, name, cost, phrases).status() == 200
-  }
-
-  fitting
-}
-
-// Sam is the speaker. Ida is the installer, and has listed three actions.
-fn set_up_home() -> (TestClient, TestClient, Text) {
-  (sam, ida) = (sign_up("sam"), sign_up("ida"))
-  fitting = new_fitting(sam, ida, [
-    ("bed", 6, ["Bed up", "sit me upright"]),
-    ("blinds", 2, ["Blinds up", "open the shades"]),
-    ("help", 9, ["Call for help"]),
-  ])
-
-  (sam, ida, fitting)
 }
 
 test "actions are listed, changed and removed, and survive a crash" with scenarios {
@@ -164,10 +108,6 @@ test "an action that makes no sense is refused" with scenarios {
     expect choose(ida, fitting, "bed", "fan").text_at("error") == "not_a_candidate"
     expect choose(ida, fitting, "fan", "fan").status() == 404
   })
-}
-
-fn set_ask(client: TestClient, fitting: Str, name: Str, ask: Str) -> Reply {
-  client.put("{fitting}/actions/{name}/asking", json.object().put("ask", ask).finish())
 }
 
 test "either of them chooses how an action asks, and nothing else about it changes" with scenarios {
@@ -246,67 +186,6 @@ test "a retry of a choice doesn't undo a later one, and is refused once its call
     _ = sam.delete("{fitting}/installer")
     expect set_ask(keyed, fitting, "bed", "never").status() == 404
   })
-}
-
-fn start_sitting(client: TestClient, fitting: Str, max_prompts: Int) -> Reply {
-  client.post("{fitting}/sitting", json.object().put("max_prompts", max_prompts).finish())
-}
-
-// Answers the prompt that's in the reply `prompted`.
-fn answer(client: TestClient, fitting: Str, prompted: Reply, heard: Str) -> Reply {
-  body = json.object().put("prompt", prompted.text_at("prompt.id")).put("heard", heard).finish()
-  client.post("{fitting}/sitting/answers", body)
-}
-
-// One prompt's phrase, what was heard for it, and the outcome in the reply.
-data Turn { said: Text, heard: Text, outcome: Text }
-
-// Answers the prompt that's in the reply `prompted`, and each one after it. Returns those turns,
-// and how the sitting ended.
-fn finish_sitting(
-  speaker: TestClient,
-  fitting: Str,
-  prompted: Reply,
-  recognize: fn(Str) -> Text,
-) -> (List<Turn>, Text) {
-  var reply = copy prompted, turns = List<Turn>()
-  while reply.json_at("prompt") != "null" {
-    said = reply.text_at("prompt.phrase")
-    heard = recognize(said)
-    reply = answer(speaker, fitting, reply, heard)
-    turns.push(Turn { said, heard, outcome: reply.text_at("outcome") })
-  }
-
-  (turns, reply.text_at("ended"))
-}
-
-// Runs a sitting to its end, and returns the phrases that were prompted.
-fn sit(
-  speaker: TestClient,
-  fitting: Str,
-  max_prompts: Int,
-  recognize: fn(Str) -> Text,
-) -> List<Text> {
-  started = start_sitting(speaker, fitting, max_prompts)
-  finish_sitting(speaker, fitting, started, recognize).0.map(turn => turn.said)
-}
-
-// A recognizer that follows a script. Each pair is a phrase and what's heard at one of its prompts,
-// in order, and any later prompt is heard exactly.
-fn follow_script(edit script: List<(Text, Text)>, said: Str) -> Text {
-  script.remove(script.find_where(pair => pair.0 == said) else return said).1
-}
-
-// Runs a sitting until nothing is left to test, with `misheard` as the recognizer's script. Returns
-// the outcomes of those mishearings.
-fn sit_with(speaker: TestClient, fitting: Str, misheard: [(Text, Text)]) -> List<Text> {
-  var script = copy misheard
-  started = start_sitting(speaker, fitting, 30)
-  (turns, ending) =
-    finish_sitting(speaker, fitting, started, said => follow_script(edit script, said))
-
-  expect ending == "nothing_to_test"
-  turns.filter(turn => turn.heard != turn.said).map(turn => turn.outcome)
 }
 
 test "a sitting stops at the chosen number, even if the installer adds work" with scenarios {
@@ -421,12 +300,6 @@ test "whatever fails, an acknowledged answer is kept and a retry counts once" wi
     expect sam.get("{fitting}/actions/bed").int_at("mishearings.0.times") == 1
     expect sam.get("{fitting}/sitting").int_at("prompts_given") == 2
   })
-}
-
-// Approves the list that's in the reply `shown`.
-fn approve(client: TestClient, fitting: Str, shown: Reply) -> Reply {
-  body = json.object().put("fingerprint", shown.text_at("fingerprint")).finish()
-  client.post("{fitting}/approval", body)
 }
 
 test "only the speaker approves, and only once every phrase has passed" with scenarios {
@@ -579,57 +452,6 @@ test "a sign-in ends after 30 days without a request, and a restart makes no dif
   })
 }
 
-fn says(client: TestClient, fitting: Str, heard: Str) -> Reply {
-  client.post("{fitting}/uses", json.object().put("heard", heard).finish())
-}
-
-// A use's state, followed by its reasons, as in "asking costly sitting".
-fn verdict(use: Reply) -> Text {
-  reasons = List.filled_by(use.int_at("reasons.size"), at => use.text_at("reasons.{at}"))
-  ([use.text_at("state")] + reasons).join(" ")
-}
-
-// The states of the listed uses, newest first.
-fn use_states(speaker: TestClient, fitting: Str) -> List<Text> {
-  listed = speaker.get("{fitting}/uses")
-  List.filled_by(listed.int_at("uses.size"), at => listed.text_at("uses.{at}.state"))
-}
-
-// Every action has passed, and "nurse" has become a trigger for "call nurse".
-fn set_up_tested_home() -> (TestClient, TestClient, Text) {
-  (sam, ida) = (sign_up("sam"), sign_up("ida"))
-  fitting = new_fitting(sam, ida, [
-    ("bed-up", 8, ["bed up"]),
-    ("lights-on", 1, ["lights on"]),
-    ("lights-off", 3, ["lights off", "darkness please"]),
-    ("nurse", 6, ["call nurse"]),
-  ])
-
-  _ = sit_with(sam, fitting, [("call nurse", "nurse"), ("call nurse", "nurse")])
-  (sam, ida, fitting)
-}
-
-fn approve_draft(speaker: TestClient, fitting: Str) {
-  expect approve(speaker, fitting, speaker.get("{fitting}/draft")).status() == 200
-}
-
-fn set_up_approved_home() -> (TestClient, TestClient, Text) {
-  (sam, ida, fitting) = set_up_tested_home()
-  approve_draft(sam, fitting)
-  (sam, ida, fitting)
-}
-
-// Calls each of the routes for daily use.
-fn try_daily_routes(client: TestClient, fitting: Str) -> List<Reply> {
-  [
-    says(client, fitting, "lights on"),
-    client.get("{fitting}/uses"),
-    client.post("{fitting}/uses/unknown/confirmation", `{"yes":true}`),
-    client.post("{fitting}/uses/unknown/correction", `{"meant":"nurse"}`),
-    client.post("{fitting}/uses/unknown/noise", ""),
-  ]
-}
-
 test "daily use is the speaker's alone, and needs an approved list" with scenarios {
   with_server(() => {
     (sam, ida, fitting) = set_up_tested_home()
@@ -724,15 +546,6 @@ test "whatever fails, a retry is the same use" with scenarios {
   })
 }
 
-fn confirm(client: TestClient, fitting: Str, use: Reply, yes: Bool) -> Reply {
-  body = json.object().put("yes", yes).finish()
-  client.post("{fitting}/uses/{use.text_at("id")}/confirmation", body)
-}
-
-fn is_refused(reply: Reply, code: Str) -> Bool {
-  reply.status() == 409 and reply.text_at("error") == code
-}
-
 test "a question takes one answer, and only a question does" with scenarios {
   with_server(() => {
     (sam, _, fitting) = set_up_approved_home()
@@ -792,17 +605,6 @@ test "of two yeses at once, only one runs the action" with scenarios {
   })
 }
 
-fn correct(client: TestClient, fitting: Str, use: Reply, meant: Str) -> Reply {
-  body = json.object().put("meant", meant).finish()
-  client.post("{fitting}/uses/{use.text_at("id")}/correction", body)
-}
-
-// An action's status and the hearings that it has due, as in "testing 3".
-fn progress(client: TestClient, fitting: Str, name: Str) -> Text {
-  action = client.get("{fitting}/actions/{name}")
-  "{action.text_at("status")} {action.int_at("repeats_due")}"
-}
-
 test "a correction declines a question, and leaves any other use's state as it was" with scenarios {
   with_server(() => {
     (sam, _, fitting) = set_up_approved_home()
@@ -858,10 +660,6 @@ test "of two corrections at once only one counts, and a yes that races them isn'
     expect sam.get("{fitting}/actions/lights-on").json_at("mishearings")
       == `[{"heard":"bed up","times":1}]`
   })
-}
-
-fn call_noise(client: TestClient, fitting: Str, use: Reply) -> Reply {
-  client.post("{fitting}/uses/{use.text_at("id")}/noise", "")
 }
 
 test "calling a command's own phrase noise only makes it ask, until he next approves"
@@ -1116,12 +914,6 @@ test "the mistakes of one list's daily use are mended in the next" with scenario
   with_server(() => { _ = live_with_first_list() })
 }
 
-// One field of each listed action.
-fn of_each_action(client: TestClient, fitting: Str, field: Str) -> List<Text> {
-  listed = client.get("{fitting}/actions")
-  List.filled_by(listed.int_at("actions.size"), at => listed.text_at("actions.{at}.{field}"))
-}
-
 // The next functions go on with that fitting, as they choose how its actions ask.
 fn choose_always(sam: TestClient, ida: TestClient, fitting: Str) {
   approval = sam.get("{fitting}/approval")
@@ -1274,10 +1066,6 @@ fn pass_on_noise(sam: TestClient, ida: TestClient) {
 
 test "a phrase that passed on words that turn out to be noise is tested again" with scenarios {
   with_server(() => pass_on_noise(sign_up("sam"), sign_up("ida")))
-}
-
-fn say_and_correct(sam: TestClient, fitting: Str, heard: Str, meant: Str) {
-  expect correct(sam, fitting, says(sam, fitting, heard), meant).status() == 200
 }
 
 fn correct_ten_ways(sam: TestClient, ida: TestClient) -> Text {
