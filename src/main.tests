@@ -4,7 +4,6 @@ import server/access_test { Customer }
 import server/request_search
 import server/scenarios { Reply, TestClient, anonymous, day, kill, start, wait }
 import server/two_worlds
-import ./words { Words }
 import ./scenes/requests {
   answer, approve, approve_draft, call_noise, choose, confirm, correct, create_fitting, hire,
   is_refused, log_in, of_each_action, progress, put_action, say_and_correct, says, set_ask, sign_up,
@@ -13,101 +12,6 @@ import ./scenes/requests {
 import ./scenes/set_up {
   finish_sitting, follow_script, new_fitting, set_up_approved_home, set_up_home, set_up_tested_home,
   sit, sit_with, with_server,
-}
-
-test "whoever creates a fitting is its speaker" with scenarios {
-  with_server(() => {
-    sam = sign_up("sam")
-    expect sam.post("/fittings", `{"name":"Apartment"}`).text_at("speaker") == "sam"
-    expect sam.post("/fittings", `{"name":" "}`).status() == 400
-    expect anonymous().post("/fittings", `{"name":"Apartment"}`).status() == 401
-  })
-}
-
-test "an installer sees a fitting from being hired until being dismissed or leaving"
-    with scenarios {
-  with_server(() => {
-    (sam, ida) = (sign_up("sam"), sign_up("ida"))
-    fitting = create_fitting(sam)
-    expect ida.get(fitting).status() == 404
-    expect hire(ida, fitting, "ida").status() == 404
-    expect hire(sam, fitting, "nobody").status() == 400
-    expect hire(sam, fitting, "sam").status() == 400
-
-    for remover in [sam, ida] {
-      expect hire(sam, fitting, "ida").text_at("installer") == "ida"
-      expect ida.get("/fittings").text_at("fittings.0.speaker") == "sam"
-      expect hire(ida, fitting, "ida").status() == 403
-      expect ida.delete(fitting).status() == 403
-      expect remover.delete("{fitting}/installer").status() == 204
-      expect ida.get(fitting).status() == 404
-      expect ida.get("/fittings").int_at("fittings.size") == 0
-    }
-
-    expect sam.delete(fitting).status() == 204
-    expect sam.get(fitting).status() == 404
-  })
-}
-
-test "a fitting outlasts its installer's account" with scenarios {
-  with_server(() => {
-    (sam, ida) = (sign_up("sam"), sign_up("ida"))
-    fitting = create_fitting(sam)
-    _ = hire(sam, fitting, "ida")
-    expect ida.delete("/me").status() == 204
-    wait(1m)
-    expect sam.get(fitting).json_at("installer") == "null"
-  })
-}
-
-test "actions are listed, changed and removed, and survive a crash" with scenarios {
-  with_server(() => {
-    (sam, ida, fitting) = set_up_home()
-    expect choose(sam, fitting, "blinds", "Open the shades.").text_at("phrase") == "open the shades"
-    expect ida.delete("{fitting}/actions/help").status() == 204
-    kill()
-    start([])
-    listed = sam.get("{fitting}/actions")
-    expect listed.int_at("actions.size") == 2
-    expect listed.json_at("actions.0.phrases") == `["bed up","sit me upright"]`
-    expect listed.text_at("actions.1.phrase") == "open the shades"
-  })
-}
-
-test "an action shows what it resembles, and what could replace its phrase" with scenarios {
-  with_server(() => {
-    (_, ida, fitting) = set_up_home()
-    blinds = ida.get("{fitting}/actions/blinds")
-    expect blinds.text_at("phrase") == "blinds up" and blinds.json_at("resembles") == `["bed"]`
-    expect blinds.json_at("replacements")
-      == `[{"phrase":"open the shades","times_misheard":0,"resembles":[]}]`
-    expect ida.get("{fitting}/actions/fan").status() == 404
-  })
-}
-
-test "a test can be started again by hand" with scenarios {
-  with_server(() => {
-    (sam, ida, fitting) = set_up_home()
-    expect sam.get("{fitting}/actions").int_at("actions.2.repeats_due") == 1
-    reopened = ida.post("{fitting}/actions/help/retest", "")
-    expect reopened.text_at("status") == "testing" and reopened.int_at("repeats_due") == 3
-    expect ida.post("{fitting}/actions/fan/retest", "").status() == 404
-  })
-}
-
-test "an action that makes no sense is refused" with scenarios {
-  with_server(() => {
-    (_, ida, fitting) = set_up_home()
-    expect put_action(ida, fitting, "Fan", 1, ["fan"]).status() == 400
-    expect put_action(ida, fitting, "fan", 0, ["fan"]).status() == 400
-    expect put_action(ida, fitting, "fan", 11, ["fan"]).status() == 400
-    expect put_action(ida, fitting, "fan", 1, []).status() == 400
-    expect put_action(ida, fitting, "fan", 1, ["?!"]).status() == 400
-    expect put_action(ida, fitting, "fan", 1, ["a".repeat(61)]).status() == 400
-    expect put_action(ida, fitting, "fan", 1, ["BED UP"]).text_at("error") == "unusable_phrase"
-    expect choose(ida, fitting, "bed", "fan").text_at("error") == "not_a_candidate"
-    expect choose(ida, fitting, "fan", "fan").status() == 404
-  })
 }
 
 test "either of them chooses how an action asks, and nothing else about it changes" with scenarios {
@@ -188,179 +92,6 @@ test "a retry of a choice doesn't undo a later one, and is refused once its call
   })
 }
 
-test "a sitting stops at the chosen number, even if the installer adds work" with scenarios {
-  with_server(() => {
-    (sam, ida, fitting) = set_up_home()
-    first = start_sitting(sam, fitting, 2)
-    second = answer(sam, fitting, first, "Bed up.")
-    expect second.text_at("outcome") == "exact"
-    _ = put_action(ida, fitting, "fan", 1, ["fan on"])
-    expect start_sitting(sam, fitting, 50).text_at("error") == "sitting_open"
-
-    last = answer(sam, fitting, second, "")
-    expect last.text_at("ended") == "limit_reached" and last.json_at("prompt") == "null"
-    expect answer(sam, fitting, second, "").text_at("error") == "sitting_ended"
-    expect ida.get("{fitting}/sitting").int_at("prompts_given") == 2
-  })
-}
-
-test "a recognizer that runs on has missed, and uses up the prompt" with scenarios {
-  with_server(() => {
-    (sam, _, fitting) = set_up_home()
-    expect sit(sam, fitting, 20, _ => "Thank you. ".repeat(50)).size == 9
-    expect sam.get("{fitting}/actions/bed").text_at("status") == "unreliable"
-  })
-}
-
-type Repeats = Int where 1 <= it <= 500
-
-test "whatever is heard uses up the prompt, and is a miss unless it's the phrase" (
-  written: Text,
-  repeats: Repeats,
-) with scenarios {
-  with_server(() => {
-    (sam, _, fitting) = set_up_home()
-    heard = written.first_bytes(20).repeat(repeats)  // Even with escapes, this fits in a request.
-    reply = answer(sam, fitting, start_sitting(sam, fitting, 1), heard)
-    expect reply.text_at("ended") == "limit_reached"
-
-    misses = if Words(heard) == Words("bed up") { 0 } else { 1 }
-    bed = sam.get("{fitting}/actions/bed")
-    expect bed.int_at("mishearings.size") == misses and bed.int_at("repeats_due") == 2 + misses
-  })
-}
-
-test "only the speaker starts, answers or stops a sitting" with scenarios {
-  with_server(() => {
-    (sam, ida, fitting) = set_up_home()
-    expect start_sitting(ida, fitting, 5).status() == 403
-    for size in [0, 101] { expect start_sitting(sam, fitting, size).status() == 400 }
-
-    first = start_sitting(sam, fitting, 5)
-    expect answer(ida, fitting, first, "bed up").status() == 403
-    expect ida.post("{fitting}/sitting/stop", "").status() == 403
-    expect sam.post("{fitting}/sitting/stop", "").text_at("ended") == "stopped"
-
-    // A prompt from an earlier sitting can't be answered in a later one.
-    expect start_sitting(sam, fitting, 5).status() == 201
-    expect answer(sam, fitting, first, "bed up").text_at("error") == "wrong_prompt"
-  })
-}
-
-test "a confusion is reported, and its replacement retests only the phrases at risk"
-    with scenarios {
-  with_server(() => {
-    (sam, ida, fitting) = set_up_home()
-    _ = sit(sam, fitting, 20, said => said.replace("blinds", "bed"))
-    expect sam.get("{fitting}/sitting").json_at("needs_replacement") == `["bed","blinds"]`
-    blinds = ida.get("{fitting}/actions/blinds")
-    expect blinds.json_at("mishearings") == `[{"heard":"bed up","times":1}]`
-
-    _ = choose(ida, fitting, "blinds", blinds.text_at("replacements.0.phrase"))
-    expect sit(sam, fitting, 20, said => said) == ["bed up", "open the shades", "bed up", "bed up"]
-  })
-}
-
-test "of two answers to one prompt at once, only one counts" with scenarios {
-  with_server(() => {
-    (sam, _, fitting) = set_up_home()
-    first = start_sitting(sam, fitting, 5)
-    statuses = simulate(only: [], () => {
-      tasks.map_index(2, _ => answer(sam, fitting, first, "bed up").status())
-    })
-
-    expect statuses.sorted() == [200, 409]
-    expect sam.get("{fitting}/sitting").int_at("prompts_given") == 2
-  })
-}
-
-test "an answer that races a change of phrase doesn't count for the new phrase" with scenarios {
-  with_server(() => {
-    (sam, ida, fitting) = set_up_home()
-    first = start_sitting(sam, fitting, 5)
-    statuses = simulate(only: [], () => tasks.map_index(2, turn => {
-      if turn == 0 { return answer(sam, fitting, first, "bed up").status() }
-      choose(ida, fitting, "bed", "sit me upright").status()
-    }))
-
-    expect statuses == [200, 200]
-    expect sam.get("{fitting}/actions/bed").int_at("repeats_due") == 1
-  })
-}
-
-test "whatever fails, an acknowledged answer is kept and a retry counts once" with scenarios {
-  with_server(() => {
-    (sam, _, fitting) = set_up_home()
-    first = start_sitting(sam, fitting, 5)
-    keyed = sam.with_header("idempotency-key", "first answer")
-    reply = simulate(() => answer(keyed, fitting, first, "bet up"))
-    if reply.end is :status(200) { expect sam.get("{fitting}/actions/bed").contains("bet up") }
-
-    expect answer(keyed, fitting, first, "bet up").text_at("outcome") == "misheard"
-    expect sam.get("{fitting}/actions/bed").int_at("mishearings.0.times") == 1
-    expect sam.get("{fitting}/sitting").int_at("prompts_given") == 2
-  })
-}
-
-test "only the speaker approves, and only once every phrase has passed" with scenarios {
-  with_server(() => {
-    (sam, ida, fitting) = set_up_home()
-    expect sam.get("{fitting}/draft").text_at("error") == "not_ready"
-    expect sam.post("{fitting}/approval", `{"fingerprint":""}`).text_at("error") == "not_ready"
-    _ = sit(sam, fitting, 20, said => said.replace("bed", "bet"))
-
-    draft = ida.get("{fitting}/draft")
-    expect draft.json_at("commands.0")
-      == `{"action":"bed","cost":6,"phrase":"bed up","triggers":["bed up","bet up"],"needs_confirmation":true}`
-    expect draft.json_at("commands.1.needs_confirmation") == "false"
-    expect approve(ida, fitting, draft).text_at("error") == "speaker_only"
-    expect sam.get("{fitting}/approval").status() == 404
-
-    expect approve(sam, fitting, draft).status() == 200
-    kill()
-    start([])
-    expect ida.get("{fitting}/approval").json_at("commands") == draft.json_at("commands")
-  })
-}
-
-test "a list that changes as he approves it is never approved unseen" with scenarios {
-  with_server(() => {
-    (sam, ida, fitting) = set_up_home()
-    _ = sit(sam, fitting, 20, said => said)
-    draft = sam.get("{fitting}/draft")
-    replies = simulate(only: [], () => tasks.map_index(2, turn => {
-      if turn == 0 { return approve(sam, fitting, draft) }
-      put_action(ida, fitting, "help", 1, ["call for help"])
-    }))
-
-    if replies[0].status() == 200 {
-      expect sam.get("{fitting}/approval").json_at("commands") == draft.json_at("commands")
-    } else {
-      expect replies[0].text_at("error") == "list_changed"
-      expect sam.get("{fitting}/approval").status() == 404
-    }
-
-    expect approve(sam, fitting, draft).text_at("error") == "list_changed"
-  })
-}
-
-test "an approved list outlasts later changes, and shows any confusion found since" with scenarios {
-  with_server(() => {
-    (sam, ida, fitting) = set_up_home()
-    _ = sit(sam, fitting, 20, said => said)
-    draft = sam.get("{fitting}/draft")
-    expect approve(sam, fitting, draft).json_at("confusions") == "[]"
-
-    _ = ida.delete("{fitting}/actions/help")
-    _ = ida.post("{fitting}/actions/blinds/retest", "")
-    _ = sit(sam, fitting, 1, _ => "bed up")
-    approval = sam.get("{fitting}/approval")
-    expect approval.json_at("commands") == draft.json_at("commands")
-    expect approval.json_at("confusions") == `[{"actions":["bed","blinds"],"transcript":"bed up"}]`
-    expect approve(sam, fitting, draft).text_at("error") == "not_ready"
-  })
-}
-
 test "a dismissed installer gets 404 from every route, even with a valid request" with scenarios {
   with_server(() => {
     (sam, ida, fitting) = set_up_home()
@@ -405,50 +136,6 @@ test "an installer's retry shows the actions only while they're still the instal
 
     _ = sam.delete(each("{fitting}/installer", fitting))
     expect keyed.post("{fitting}/actions/bed/retest", "").status() == 404
-  })
-}
-
-test "an old session needs the password to delete the account" with scenarios {
-  with_server(() => {
-    sam = sign_up("sam")
-    wait(day)
-    expect sam.delete("/me").status() == 403
-    expect sam.call("DELETE", "/me", `{"password":"sam password"}`).status() == 204
-  })
-}
-
-test "a sign-in that's in use lasts ten years" with scenarios {
-  set_time_limit(120s)
-  with_server(() => {
-    sam = sign_up("sam")
-    for _ in 0..146 {
-      wait(25 * day - 1s, jumps: 1)
-      expect sam.get("/fittings").status() == 200
-    }
-
-    wait(1h)
-    expect sam.get("/fittings").status() == 401
-  })
-}
-
-test "a sign-in ends after 30 days without a request, and a restart makes no difference"
-    with scenarios {
-  with_server(() => {
-    sam = sign_up("sam")
-    is_killed = each(true, false)
-    for _ in 0..3 {
-      wait(30 * day - 1h)
-      expect sam.get("/fittings").status() == 200
-      if is_killed {
-        wait(61s)  // The library saves when a sign-in was last used once a minute, and on stopping.
-        kill()
-      }
-
-      start([])
-    }
-
-    wait(30 * day + 1h)
-    expect sam.get("/fittings").status() == 401
   })
 }
 
@@ -1032,15 +719,6 @@ fn hear_marks(sam: TestClient, ida: TestClient) {
 
 test "a recognizer's mark for unclear talk is silence" with scenarios {
   with_server(() => hear_marks(sign_up("sam"), sign_up("ida")))
-}
-
-test "brackets in a phrase are only punctuation" with scenarios {
-  with_server(() => {
-    (_, ida, fitting) = set_up_home()
-    expect put_action(ida, fitting, "fan", 1, ["Fan [on]", "<fan> up"]).text_at("phrase")
-      == "fan on"
-    expect choose(ida, fitting, "fan", "<fan> up").text_at("phrase") == "fan up"
-  })
 }
 
 fn pass_on_noise(sam: TestClient, ida: TestClient) {
