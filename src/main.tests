@@ -1,8 +1,7 @@
-// These tests run the real server on a simulated network, disk and clock.
+// One long journey on one server, which shows that the features work together, and on a fitting
+// that has a past. The tests of each subject are in src/scenes.
 import server/scenarios { TestClient, day, kill, start, wait }
-import ./scenes/corrections {
-  correct_a_confusion, correct_ten_ways, pass_on_noise, say_a_dropped_phrase,
-}
+import ./scenes/corrections { correct_ten_ways, pass_on_noise, say_a_dropped_phrase }
 import ./scenes/requests {
   approve, approve_draft, call_noise, choose, confirm, correct, is_refused, log_in, of_each_action,
   progress, put_action, says, set_ask, sign_up, start_sitting, try_daily_routes, use_states,
@@ -11,8 +10,41 @@ import ./scenes/requests {
 import ./scenes/set_up { finish_sitting, follow_script, set_up_tested_home, sit, with_server }
 import ./scenes/uses { hear_marks }
 
-// The next functions follow one fitting through daily use, and each starts where the last ended.
-fn approve_first_list(sam: TestClient, ida: TestClient, fitting: Str) {
+test "one server takes him through two lists, more fittings and a year of use" with scenarios {
+  set_time_limit(120s)
+  with_server(() => {
+    (sam, ida, fitting) = set_up_tested_home()
+    stranger = sign_up("bo")
+
+    // These steps share that fitting. Each one's comment says what it needs from those before it.
+    approve_first_list(sam, ida, stranger, fitting)
+    give_commands(sam, fitting)
+    leave_questions(sam, fitting)
+    confuse_the_lights(sam, fitting)
+    blame_the_television(sam, fitting)
+    correct_the_bed(sam, fitting)
+    fit_again(sam, ida, fitting)
+    approve_second_list(sam, fitting)
+
+    choose_always(sam, ida, stranger, fitting)
+    approve_always(sam, ida, fitting)
+    approve_never(sam, ida, fitting)
+    ask_despite_never(sam, ida, fitting)
+    edit_the_heating(ida, fitting)
+    add_the_lights_again(sam, ida, fitting)
+
+    // Each of these makes a fitting of its own, and also runs alone in src/scenes.
+    hear_marks(sam, ida)
+    pass_on_noise(sam, ida)
+    correct_ten_ways(sam, ida)
+    last_fitting = say_a_dropped_phrase(sam, ida)
+
+    stay_signed_in(sam.name, last_fitting)
+  })
+}
+
+// Needs the fitting from `set_up_tested_home`, with no list approved yet.
+fn approve_first_list(sam: TestClient, ida: TestClient, stranger: TestClient, fitting: Str) {
   expect is_refused(says(sam, fitting, "lights on"), "not_approved")
   approved = approve(sam, fitting, sam.get("{fitting}/draft"))
   expect approved.json_at("commands.3.triggers") == `["call nurse","nurse"]`
@@ -21,9 +53,10 @@ fn approve_first_list(sam: TestClient, ida: TestClient, fitting: Str) {
   }
 
   expect try_daily_routes(ida, fitting).all(reply => reply.status() == 403)
-  expect try_daily_routes(sign_up("bo"), fitting).all(reply => reply.status() == 404)
+  expect try_daily_routes(stranger, fitting).all(reply => reply.status() == 404)
 }
 
+// Needs the first list, with no uses yet.
 fn give_commands(sam: TestClient, fitting: Str) {
   lights = says(sam, fitting, "Lights, on!")
   expect lights.text_at("heard") == "lights on" and lights.text_at("action") == "lights-on"
@@ -40,6 +73,7 @@ fn give_commands(sam: TestClient, fitting: Str) {
   for at in 0..4 { expect actions.text_at("actions.{at}.status") == "passed" }
 }
 
+// Needs the first list.
 fn leave_questions(sam: TestClient, fitting: Str) {
   first = says(sam, fitting, "bed up")
   _ = says(sam, fitting, "hello")
@@ -55,6 +89,7 @@ fn leave_questions(sam: TestClient, fitting: Str) {
   expect use_states(sam, fitting)[0] == "lapsed"
 }
 
+// Needs the first list, with nothing corrected yet.
 fn confuse_the_lights(sam: TestClient, fitting: Str) {
   fingerprint = sam.get("{fitting}/approval").text_at("fingerprint")
   use = says(sam, fitting, "lights on")
@@ -76,6 +111,7 @@ fn confuse_the_lights(sam: TestClient, fitting: Str) {
   expect verdict(says(sam, fitting, "Lights off")) == "run"
 }
 
+// Needs the first list, in which "nurse" is a trigger.
 fn blame_the_television(sam: TestClient, fitting: Str) {
   use = says(sam, fitting, "nurse")
   expect verdict(use) == "run" and use.text_at("action") == "nurse"
@@ -91,7 +127,8 @@ fn blame_the_television(sam: TestClient, fitting: Str) {
   expect verdict(says(sam, fitting, "call nurse")) == "run"
 }
 
-fn teach_a_mishearing(sam: TestClient, fitting: Str) {
+// Needs the first list, and a "bed up" that has never been misheard.
+fn correct_the_bed(sam: TestClient, fitting: Str) {
   for times in 1..=2 {
     use = says(sam, fitting, "bad app")
     expect verdict(use) == "ignored" and correct(sam, fitting, use, "bed-up").status() == 200
@@ -102,6 +139,8 @@ fn teach_a_mishearing(sam: TestClient, fitting: Str) {
   expect verdict(says(sam, fitting, "bad app")) == "ignored"
 }
 
+// Needs "nurse" to be noise, from `blame_the_television`. It ends the confusion that
+// `confuse_the_lights` found, and passes every test.
 fn fit_again(sam: TestClient, ida: TestClient, fitting: Str) {
   expect choose(ida, fitting, "lights-off", "darkness please").status() == 200
   expect verdict(says(sam, fitting, "darkness please")) == "ignored"
@@ -119,6 +158,7 @@ fn fit_again(sam: TestClient, ida: TestClient, fitting: Str) {
   }
 }
 
+// Needs the draft from `fit_again`, and the two corrections from `correct_the_bed`.
 fn approve_second_list(sam: TestClient, fitting: Str) {
   draft = sam.get("{fitting}/draft")
   expect draft.json_at("commands.0.triggers") == `["bed up","bad app"]`
@@ -132,25 +172,8 @@ fn approve_second_list(sam: TestClient, fitting: Str) {
   expect verdict(bed) == "asking costly" and bed.text_at("action") == "bed-up"
 }
 
-fn live_with_first_list() -> (TestClient, TestClient, Text) {
-  (sam, ida, fitting) = set_up_tested_home()
-  approve_first_list(sam, ida, fitting)
-  give_commands(sam, fitting)
-  leave_questions(sam, fitting)
-  confuse_the_lights(sam, fitting)
-  blame_the_television(sam, fitting)
-  teach_a_mishearing(sam, fitting)
-  fit_again(sam, ida, fitting)
-  approve_second_list(sam, fitting)
-  (sam, ida, fitting)
-}
-
-test "the mistakes of one list's daily use are mended in the next" with scenarios {
-  with_server(() => { _ = live_with_first_list() })
-}
-
-// The next functions go on with that fitting, as they choose how its actions ask.
-fn choose_always(sam: TestClient, ida: TestClient, fitting: Str) {
+// Needs an approved list that's still the draft, with no choice of how to ask made yet.
+fn choose_always(sam: TestClient, ida: TestClient, stranger: TestClient, fitting: Str) {
   approval = sam.get("{fitting}/approval")
   expect of_each_action(ida, fitting, "ask") == ["auto", "auto", "auto", "auto"]
   lights = set_ask(ida, fitting, "lights-on", "always")
@@ -158,7 +181,7 @@ fn choose_always(sam: TestClient, ida: TestClient, fitting: Str) {
   expect lights.text_at("ask") == "always" and lights.text_at("status") == "passed"
   expect set_ask(ida, fitting, "lights-on", "sometimes").status() == 400
   expect set_ask(ida, fitting, "fan", "always").status() == 404
-  expect set_ask(log_in("bo"), fitting, "lights-on", "always").status() == 404
+  expect set_ask(stranger, fitting, "lights-on", "always").status() == 404
 
   draft = sam.get("{fitting}/draft")
   expect draft.text_at("commands.1.action") == "lights-on"
@@ -168,6 +191,7 @@ fn choose_always(sam: TestClient, ida: TestClient, fitting: Str) {
   expect verdict(says(sam, fitting, "lights on")) == "run"
 }
 
+// Needs the choice from `choose_always`, which he hasn't approved.
 fn approve_always(sam: TestClient, ida: TestClient, fitting: Str) {
   approval = sam.get("{fitting}/approval")
   _ = set_ask(ida, fitting, "lights-on", "auto")
@@ -183,6 +207,7 @@ fn approve_always(sam: TestClient, ida: TestClient, fitting: Str) {
 
 const heat_phrases: List<Text> = ["heat up", "make it warmer"]
 
+// Needs the four actions to have passed. It adds `heat-up` as a fifth.
 fn approve_never(sam: TestClient, ida: TestClient, fitting: Str) {
   _ = put_action(ida, fitting, "heat-up", 5, heat_phrases)
   expect ida.get("{fitting}/actions/heat-up").json_at("resembles") == `["bed-up"]`
@@ -198,6 +223,7 @@ fn approve_never(sam: TestClient, ida: TestClient, fitting: Str) {
   expect verdict(says(sam, fitting, "heat up")) == "run"
 }
 
+// Needs the list from `approve_never`, with no hearings due.
 fn ask_despite_never(sam: TestClient, ida: TestClient, fitting: Str) {
   _ = ida.post("{fitting}/actions/nurse/retest", "")
   started = start_sitting(sam, fitting, 5)
@@ -210,6 +236,7 @@ fn ask_despite_never(sam: TestClient, ida: TestClient, fitting: Str) {
   expect verdict(says(sam, fitting, "Heat up")) == "asking mistaken"
 }
 
+// Needs the choices from `approve_always` and `approve_never`.
 fn edit_the_heating(ida: TestClient, fitting: Str) {
   expect put_action(ida, fitting, "heat-up", 6, heat_phrases).status() == 200
   expect choose(ida, fitting, "heat-up", "make it warmer").status() == 200
@@ -220,29 +247,16 @@ fn edit_the_heating(ida: TestClient, fitting: Str) {
   expect ida.get("{fitting}/actions/heat-up").text_at("ask") == "never"
 }
 
+// Needs an approved list in which the lights always ask, from `approve_always`.
 fn add_the_lights_again(sam: TestClient, ida: TestClient, fitting: Str) {
   expect ida.delete("{fitting}/actions/lights-on").status() == 204
   expect put_action(ida, fitting, "lights-on", 1, ["lights on"]).text_at("ask") == "auto"
   expect verdict(says(sam, fitting, "Lights on")) == "asking costly"
 }
 
-fn live_with_choices() -> (TestClient, TestClient) {
-  (sam, ida, fitting) = live_with_first_list()
-  choose_always(sam, ida, fitting)
-  approve_always(sam, ida, fitting)
-  approve_never(sam, ida, fitting)
-  ask_despite_never(sam, ida, fitting)
-  edit_the_heating(ida, fitting)
-  add_the_lights_again(sam, ida, fitting)
-  (sam, ida)
-}
-
-test "each action asks as they chose, from when he approves it" with scenarios {
-  with_server(() => { _ = live_with_choices() })
-}
-
-fn stay_signed_in(fitting: Str) {
-  sam = log_in("sam")
+// Needs an approved list in which "bed up" runs unasked. Every earlier sign-in runs out meanwhile.
+fn stay_signed_in(speaker_name: Str, fitting: Str) {
+  sam = log_in(speaker_name)
   for month in 0..13 {
     wait(29 * day)
     expect verdict(says(sam, fitting, "bed up")) == "run"
@@ -251,19 +265,8 @@ fn stay_signed_in(fitting: Str) {
 
   wait(31 * day)
   expect says(sam, fitting, "bed up").status() == 401
-  again = log_in("sam")
+  again = log_in(speaker_name)
   expect verdict(says(again, fitting, "bed up")) == "run"
   _ = again.post("/logout", "")
   expect says(again, fitting, "bed up").status() == 401
-}
-
-test "one server takes him through all of those fittings, and then a year of use" with scenarios {
-  set_time_limit(120s)
-  with_server(() => {
-    (sam, ida) = live_with_choices()
-    hear_marks(sam, ida)
-    pass_on_noise(sam, ida)
-    correct_a_confusion(sam, correct_ten_ways(sam, ida))
-    stay_signed_in(say_a_dropped_phrase(sam, ida))
-  })
 }

@@ -64,7 +64,7 @@ test "of two corrections at once only one counts, and a yes that races them isn'
   })
 }
 
-pub fn correct_ten_ways(sam: TestClient, ida: TestClient) -> Text {
+pub fn correct_ten_ways(sam: TestClient, ida: TestClient) {
   fitting = new_fitting(sam, ida, [("nurse", 6, ["call nurse"]), ("lights-on", 1, ["lights on"])])
   _ = sit_with(sam, fitting, [])
   approve_draft(sam, fitting)
@@ -88,12 +88,9 @@ pub fn correct_ten_ways(sam: TestClient, ida: TestClient) -> Text {
   expect progress(sam, fitting, "nurse") == "testing 3"
   _ = sit_with(sam, fitting, [])
   expect sam.get("{fitting}/draft").json_at("commands.0.triggers") == `["call nurse","call purse"]`
-  fitting
-}
 
-pub fn correct_a_confusion(sam: TestClient, fitting: Str) {
   say_and_correct(sam, fitting, "lights on", "nurse")
-  expect sam.get("{fitting}/actions/nurse").int_at("mishearings.size") == 12
+  expect sam.get(nurse).int_at("mishearings.size") == 12
   expect of_each_action(sam, fitting, "status") == ["confused", "confused"]
   expect sam.get("{fitting}/approval").json_at("confusions")
     == `[{"actions":["nurse","lights-on"],"transcript":"lights on"}]`
@@ -102,12 +99,11 @@ pub fn correct_a_confusion(sam: TestClient, fitting: Str) {
 
 test "corrections don't rule a phrase out, and a confusion is shown however many came before"
     with scenarios {
-  with_server(() => {
-    sam = sign_up("sam")
-    correct_a_confusion(sam, correct_ten_ways(sam, sign_up("ida")))
-  })
+  with_server(() => correct_ten_ways(sign_up("sam"), sign_up("ida")))
 }
 
+// Returns a fitting whose approved list has "bed up", which runs unasked, and "let the sun in" in
+// place of "blinds up". The last correction leaves "let the sun in" with hearings due.
 pub fn say_a_dropped_phrase(sam: TestClient, ida: TestClient) -> Text {
   fitting = new_fitting(sam, ida, [
     ("bed-up", 3, ["bed up"]),
