@@ -1,25 +1,22 @@
+import ./vocabulary { say }
 import ./words { Words }
-
-fn Vocabulary.say(edit self, phrase: Str, transcripts: [Str]) {
-  for heard in transcripts { _ = @hear(Words(phrase), Words(heard)) }
-}
 
 test "a fingerprint is refused once a cost, a trigger or a confirmation has changed" {
   var home = Vocabulary()
   home.put_action("bed", 5, [Words("bed up")])
   home.put_action("shades", 1, [Words("open the shades")])
-  for phrase in ["bed up", "open the shades"] { home.say(phrase, [phrase]) }
+  for phrase in ["bed up", "open the shades"] { say(edit home, phrase, [phrase]) }
 
   seen = show(commands.draft(home)).fingerprint
   expect Approval(home, seen, Moment.epoch()).list == commands.draft(home)
 
   match each(0..3) {
     0 => home.put_action("bed", 6, [Words("bed up")])
-    1 => home.say("bed up", ["bet up", "bet up"])
-    else => home.say("open the shades", ["bet up"])
+    1 => say(edit home, "bed up", ["bet up", "bet up"])
+    else => say(edit home, "open the shades", ["bet up"])
   }
 
-  for phrase in ["bed up", "open the shades"] { home.say(phrase, [phrase, phrase, phrase]) }
+  for phrase in ["bed up", "open the shades"] { say(edit home, phrase, [phrase, phrase, phrase]) }
 
   expect Approval(home, seen, Moment.epoch()) fails error.Error { code: "list_changed", .. }
   expect Approval(home, show(commands.draft(home)).fingerprint, Moment.epoch()) succeeds
@@ -29,7 +26,7 @@ test "a choice of how to ask changes the fingerprint only if it changes a confir
   var home = Vocabulary()
   cost = each(1, 8)
   home.put_action("bed", cost, [Words("bed up")])
-  home.say("bed up", ["bed up"])
+  say(edit home, "bed up", ["bed up"])
   seen = show(commands.draft(home)).fingerprint
 
   ask = each(vocabulary.Ask.all)

@@ -1,14 +1,11 @@
 import ./sitting { Sitting }
-
-fn Vocabulary.say(edit self, phrase: Str, transcripts: [Str]) {
-  for heard in transcripts { _ = @hear(Words(phrase), Words(heard)) }
-}
+import ./vocabulary { say }
 
 // Adds the actions, each named by its position, and has the recognizer get them all right.
 fn passed_home(actions: [(Str, Int)]) -> Vocabulary {
   var home = Vocabulary()
   for at, (phrase, cost) in actions { home.put_action("a{at}", cost, [Words(phrase)]) }
-  for (phrase, _) in actions { home.say(phrase, [phrase, phrase, phrase]) }
+  for (phrase, _) in actions { say(edit home, phrase, [phrase, phrase, phrase]) }
 
   home
 }
@@ -19,19 +16,19 @@ test "there's no list while it's empty, or a phrase is untested, unreliable or c
   expect draft(home).commands.size == 2
   match each(0..3) {
     0 => home.retest("a0")
-    1 => home.say("bed up", ["", "", ""])
-    else => home.say("blinds up", ["bed up"])
+    1 => say(edit home, "bed up", ["", "", ""])
+    else => say(edit home, "blinds up", ["bed up"])
   }
 
-  for phrase in ["blinds up", "bed up"] { home.say(phrase, [phrase, phrase]) }
+  for phrase in ["blinds up", "bed up"] { say(edit home, phrase, [phrase, phrase]) }
   expect draft(home) fails error.Error { status: 409, .. }
 }
 
 test "a mishearing that recurs is a trigger, but not a stray one, or silence" {
   var home = passed_home([("lights on", 1)])
-  home.say("lights on", ["", ""])
+  say(edit home, "lights on", ["", ""])
   home.retest("a0")
-  home.say("lights on", ["the", "light son", "light son", "lights on", "lights on"])
+  say(edit home, "lights on", ["the", "light son", "light son", "lights on", "lights on"])
   expect draft(home).commands[0].triggers == [Words("lights on"), Words("light son")]
 }
 
@@ -42,11 +39,11 @@ test "noise is never a trigger again, however often it comes, unless it's a phra
 
   home.call_noise(phrase, noise)
   home.correct(phrase, noise, [])
-  home.say("call nurse", ["nurse", "call nurse", "call nurse", "call nurse"])
+  say(edit home, "call nurse", ["nurse", "call nurse", "call nurse", "call nurse"])
   expect draft(home).commands[0].triggers == [phrase]
 
   home.put_action("a0", 1, [noise])
-  home.say("nurse", ["nurse"])
+  say(edit home, "nurse", ["nurse"])
   expect draft(home).commands[0].triggers == [noise]
 }
 
@@ -76,8 +73,8 @@ test "the choice of how to ask decides, except that a costly action can't go una
 
 test "a near miss is enough to make a middling action ask first" {
   var home = passed_home([("bed up", 5), ("open the shades", 1)])
-  home.say("open the shades", ["bet up"])
-  for phrase in ["open the shades", "bed up"] { home.say(phrase, [phrase, phrase, phrase]) }
+  say(edit home, "open the shades", ["bet up"])
+  for phrase in ["open the shades", "bed up"] { say(edit home, phrase, [phrase, phrase, phrase]) }
 
   expect draft(home).commands[0].needs_confirmation
 }
@@ -86,9 +83,11 @@ test "each pair that's confused later is reported once, even if its actions have
   var home = passed_home([("bed up", 5), ("open the shades", 1), ("help", 9), ("fan", 1)])
   list = draft(home)
   home.remove_action("a0")
-  for phrase in ["bed up", "open the shades", "help"] { home.say(phrase, ["", "hello", "the"]) }
+  for phrase in ["bed up", "open the shades", "help"] {
+    say(edit home, phrase, ["", "hello", "the"])
+  }
 
-  home.say("fan", ["", "van"])
+  say(edit home, "fan", ["", "van"])
   expect list.confusions(home.mishearings).map(confusion => confusion.actions.join(" "))
     == ["a0 a1", "a0 a2", "a1 a2"]
 }

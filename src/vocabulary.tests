@@ -86,10 +86,9 @@ test "a full fitting takes no new action, but its actions can still change" {
   home.add("a0", ["extra"])
 }
 
-// Hears each transcript in turn for an action's phrase.
-fn Vocabulary.say(edit self, name: Str, transcripts: [Str]) {
-  phrase = copy @actions[name].phrase
-  for heard in transcripts { _ = @hear(phrase, Words(heard)) }
+// Hears each transcript in turn for `phrase`. Other modules' tests use this too.
+pub fn say(edit home: Vocabulary, phrase: Str, transcripts: [Str]) {
+  for heard in transcripts { _ = home.hear(Words(phrase), Words(heard)) }
 }
 
 test "a miss means three more hearings in a row, and a familiar mishearing is one of them" {
@@ -99,15 +98,15 @@ test "a miss means three more hearings in a row, and a familiar mishearing is on
   expect home.hear(help, help) == :exact and home.due("help") == 2
   expect home.hear(help, Words("colour help")) == :misheard and home.due("help") == 3
   expect home.hear(help, Words("colour help")) == :familiar and home.due("help") == 2
-  home.say("help", ["call for help"])
+  say(edit home, "call for help", ["call for help"])
   expect home.status("help") == :testing
-  home.say("help", ["call for help"])
+  say(edit home, "call for help", ["call for help"])
   expect home.status("help") == :passed
 }
 
 test "three misses fail a test until it's started again, and silence never gets familiar" {
   var home = tested_home()
-  home.say("help", ["", ""])
+  say(edit home, "call for help", ["", ""])
   expect home.status("help") == :testing
   expect home.hear(Words("call for help"), Words("")) == :silence
   expect home.status("help") == :unreliable
@@ -117,7 +116,7 @@ test "three misses fail a test until it's started again, and silence never gets 
 
 test "retesting doesn't save a hopeless phrase, and it can't be chosen again" {
   var home = tested_home()
-  for number in 0..10 { home.say("help", ["{number}"]) }
+  for number in 0..10 { say(edit home, "call for help", ["{number}"]) }
 
   home.retest("help")
   expect home.status("help") == :unreliable
@@ -127,7 +126,7 @@ test "retesting doesn't save a hopeless phrase, and it can't be chosen again" {
 
 test "a shared transcript confuses both actions until one phrase is replaced" {
   var home = tested_home()
-  home.say("blinds", ["bed up"])
+  say(edit home, "blinds up", ["bed up"])
   home.retest("blinds")
   expect home.status("bed") == :confused and home.status("blinds") == :confused
   expect home.status("help") == :passed
@@ -137,7 +136,7 @@ test "a shared transcript confuses both actions until one phrase is replaced" {
 
 test "a new mishearing reopens only the phrases that it could be taken for" {
   var home = tested_home()
-  home.say("blinds", ["all four help"])
+  say(edit home, "blinds up", ["all four help"])
   expect (home.due("bed"), home.due("help")) == (0, 3)
 }
 
@@ -156,7 +155,7 @@ test "a full record takes no new phrase, and still counts every answer" {
   for number in 0..1_999 { home.mishearings.record(Words("{number}"), Words("noise")) }
 
   home.choose_phrase("help", Words("emergency"))
-  home.say("bed", ["bet up"])
+  say(edit home, "bed up", ["bet up"])
   before = copy home
   expect home.add(each("bed", "fan"), ["fan on"]) fails error.Error {
     code: "too_many_mishearings",
@@ -241,11 +240,11 @@ test "a mishearing counts toward ruling a phrase out only if a sitting recorded 
   var home = tested_home()
   bed = Words("bed up")
   home.correct(bed, Words("taught"), [])
-  home.say("bed", ["taught", "", "1", "2", "3", "4", "5", "6", "7", "8"])
+  say(edit home, "bed up", ["taught", "", "1", "2", "3", "4", "5", "6", "7", "8"])
   home.correct(bed, Words("8"), [])
   home.retest("bed")
   expect home.status("bed") == :testing
-  home.say("bed", ["9"])
+  say(edit home, "bed up", ["9"])
   expect home.status("bed") == :unreliable
 }
 
