@@ -1,13 +1,19 @@
 // One long journey on one server, which shows that the features work together, and on a fitting
 // that has a past. The tests of each subject are in src/scenes.
 import server/scenarios { TestClient, day, kill, start, wait }
-import ./scenes/corrections { correct_ten_ways, pass_on_noise, say_a_dropped_phrase }
+import ./scenes/actions { punctuate_phrases }
+import ./scenes/asking { raise_a_cost_and_remove }
+import ./scenes/corrections {
+  choose_noise_as_a_phrase, correct_past_ten, correct_ten_ways, pass_on_noise, say_a_dropped_phrase,
+}
+import ./scenes/fittings { install_for_three_speakers }
 import ./scenes/requests {
   approve, approve_draft, call_noise, choose, confirm, correct, is_refused, log_in, of_each_action,
   progress, put_action, says, set_ask, sign_up, start_sitting, try_daily_routes, use_states,
   verdict,
 }
 import ./scenes/set_up { finish_sitting, follow_script, set_up_tested_home, sit, with_server }
+import ./scenes/sittings { keep_and_forgive_misses, sit_with_no_actions }
 import ./scenes/uses { hear_marks }
 
 test "one server takes him through two lists, more fittings and a year of use" with scenarios {
@@ -40,6 +46,7 @@ test "one server takes him through two lists, more fittings and a year of use" w
     last_fitting = say_a_dropped_phrase(sam, ida)
 
     stay_signed_in(sam.name, last_fitting)
+    come_back(log_in(sam.name), log_in(ida.name))
   })
 }
 
@@ -269,4 +276,15 @@ fn stay_signed_in(speaker_name: Str, fitting: Str) {
   expect verdict(says(again, fitting, "bed up")) == "run"
   _ = again.post("/logout", "")
   expect says(again, fitting, "bed up").status() == 401
+}
+
+// Needs nothing but new sign-ins. Each of these makes its own fittings, and also runs alone.
+fn come_back(sam: TestClient, ida: TestClient) {
+  sit_with_no_actions(sam, ida)
+  punctuate_phrases(sam, ida)
+  keep_and_forgive_misses(sam, ida)
+  correct_past_ten(sam, ida)
+  raise_a_cost_and_remove(sam, ida)
+  choose_noise_as_a_phrase(sam, ida)
+  install_for_three_speakers()
 }

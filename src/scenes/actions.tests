@@ -1,7 +1,7 @@
 // Listing and editing the actions and their phrases.
-import server/scenarios { kill, start }
-import ./requests { choose, put_action }
-import ./set_up { set_up_home, with_server }
+import server/scenarios { TestClient, kill, start }
+import ./requests { choose, is_refused, put_action, sign_up, start_sitting }
+import ./set_up { new_fitting, set_up_home, with_server }
 
 test "actions are listed, changed and removed, and survive a crash" with scenarios {
   with_server(() => {
@@ -60,4 +60,20 @@ test "brackets in a phrase are only punctuation" with scenarios {
       == "fan on"
     expect choose(ida, fitting, "fan", "<fan> up").text_at("phrase") == "fan up"
   })
+}
+
+pub fn punctuate_phrases(sam: TestClient, ida: TestClient) {
+  fitting = new_fitting(sam, ida, [])
+  heat = put_action(ida, fitting, "heat", 2, ["Heat to 21.5", "heat to 21 5!", "Make it warmer"])
+  expect heat.json_at("phrases") == `["heat to 21 5","make it warmer"]`
+
+  fan = put_action(ida, fitting, "fan", 1, ["HEAT TO 21,5"])
+  expect is_refused(fan, "unusable_phrase")
+  expect fan.text_at("message")
+    == "a phrase can't be another action's, confused with another's, or misheard in too many ways"
+  expect start_sitting(sam, fitting, 5).text_at("prompt.phrase") == "heat to 21 5"
+}
+
+test "phrases that differ only in case and punctuation are one phrase" with scenarios {
+  with_server(() => punctuate_phrases(sign_up("sam"), sign_up("ida")))
 }

@@ -1,11 +1,13 @@
 // Choosing whether an action asks first, and what the home then does.
 import tasks
-import server/scenarios { kill, start }
+import server/scenarios { TestClient, kill, start }
 import ./requests {
-  approve, approve_draft, choose, correct, is_refused, put_action, says, set_ask, start_sitting,
-  verdict,
+  approve, approve_draft, choose, correct, is_refused, put_action, says, set_ask, sign_up,
+  start_sitting, use_states, verdict,
 }
-import ./set_up { set_up_approved_home, set_up_home, set_up_tested_home, with_server }
+import ./set_up {
+  new_fitting, set_up_approved_home, set_up_home, set_up_tested_home, sit_with, with_server,
+}
 
 test "either of them chooses how an action asks, and nothing else about it changes" with scenarios {
   with_server(() => {
@@ -164,4 +166,23 @@ test "a choice of never that races his approval of always doesn't let the comman
       expect is_refused(replies[0], "list_changed") and is_refused(use, "not_approved")
     }
   })
+}
+
+pub fn raise_a_cost_and_remove(sam: TestClient, ida: TestClient) {
+  fitting = new_fitting(sam, ida, [("door", 3, ["open door"])])
+  _ = sit_with(sam, fitting, [])
+  approve_draft(sam, fitting)
+  for (cost, expected) in [(7, "run"), (8, "asking costly")] {
+    _ = put_action(ida, fitting, "door", cost, ["open door"])
+    expect verdict(says(sam, fitting, "open door")) == expected
+  }
+
+  _ = ida.delete("{fitting}/actions/door")
+  expect verdict(says(sam, fitting, "open door")) == "run"
+  expect use_states(sam, fitting) == ["run", "lapsed", "run"]
+  expect is_refused(sam.get("{fitting}/draft"), "not_ready")
+}
+
+test "a cost that's raised to 8 asks at once, until its action is removed" with scenarios {
+  with_server(() => raise_a_cost_and_remove(sign_up("sam"), sign_up("ida")))
 }

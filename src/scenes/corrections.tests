@@ -102,6 +102,32 @@ test "corrections don't rule a phrase out, and a confusion is shown however many
   with_server(() => correct_ten_ways(sign_up("sam"), sign_up("ida")))
 }
 
+pub fn correct_past_ten(sam: TestClient, ida: TestClient) {
+  fitting = new_fitting(sam, ida, [("nurse", 6, ["call nurse"]), ("lights-on", 1, ["lights on"])])
+  _ = sit_with(sam, fitting, [])
+  approve_draft(sam, fitting)
+  for number in 1..=10 { say_and_correct(sam, fitting, "mumble {number}", "nurse") }
+
+  say_and_correct(sam, fitting, "hello", "nurse")
+  nurse = "{fitting}/actions/nurse"
+  expect sam.get(nurse).int_at("mishearings.size") == 10
+
+  say_and_correct(sam, fitting, "hello", "lights-on")
+  expect of_each_action(sam, fitting, "status") == ["testing", "testing"]
+  expect sam.get("{fitting}/approval").json_at("confusions") == "[]"
+
+  say_and_correct(sam, fitting, "hello", "nurse")
+  expect sam.get(nurse).int_at("mishearings.size") == 11
+  expect sam.get(nurse).json_at("mishearings.10") == `{"heard":"hello","times":1}`
+  expect of_each_action(sam, fitting, "status") == ["confused", "confused"]
+  expect sam.get("{fitting}/approval").json_at("confusions")
+    == `[{"actions":["nurse","lights-on"],"transcript":"hello"}]`
+}
+
+test "an eleventh correction is forgotten, until its words reveal a confusion" with scenarios {
+  with_server(() => correct_past_ten(sign_up("sam"), sign_up("ida")))
+}
+
 // Returns a fitting whose approved list has "bed up", which runs unasked, and "let the sun in" in
 // place of "blinds up". The last correction leaves "let the sun in" with hearings due.
 pub fn say_a_dropped_phrase(sam: TestClient, ida: TestClient) -> Text {
@@ -211,4 +237,28 @@ pub fn pass_on_noise(sam: TestClient, ida: TestClient) {
 
 test "a phrase that passed on words that turn out to be noise is tested again" with scenarios {
   with_server(() => pass_on_noise(sign_up("sam"), sign_up("ida")))
+}
+
+pub fn choose_noise_as_a_phrase(sam: TestClient, ida: TestClient) {
+  fitting = new_fitting(sam, ida, [("nurse", 6, ["call nurse", "nurse", "get help"])])
+  _ = sit_with(sam, fitting, [("call nurse", "nurse"), ("call nurse", "nurse")])
+  approve_draft(sam, fitting)
+  expect call_noise(sam, fitting, says(sam, fitting, "nurse")).status() == 200
+
+  nurse = ida.get("{fitting}/actions/nurse")
+  expect nurse.int_at("replacements.size") == 2
+  for at, phrase in ["nurse", "get help"] {
+    expect nurse.text_at("replacements.{at}.phrase") == phrase
+    expect nurse.int_at("replacements.{at}.times_misheard") == 0
+  }
+
+  expect choose(ida, fitting, "nurse", "nurse").int_at("repeats_due") == 1
+  _ = sit_with(sam, fitting, [])
+  approve_draft(sam, fitting)
+  expect verdict(says(sam, fitting, "nurse")) == "run"
+  expect verdict(says(sam, fitting, "call nurse")) == "ignored"
+}
+
+test "words that he called noise can still be chosen as a phrase" with scenarios {
+  with_server(() => choose_noise_as_a_phrase(sign_up("sam"), sign_up("ida")))
 }

@@ -1,7 +1,7 @@
 // Creating a fitting, and who takes part in it.
-import server/scenarios { anonymous }
+import server/scenarios { anonymous, wait }
 import ./requests { create_fitting, hire, sign_up }
-import ./set_up { with_server }
+import ./set_up { new_fitting, with_server }
 
 test "whoever creates a fitting is its speaker" with scenarios {
   with_server(() => {
@@ -35,4 +35,28 @@ test "an installer sees a fitting from being hired until being dismissed or leav
     expect sam.delete(fitting).status() == 204
     expect sam.get(fitting).status() == 404
   })
+}
+
+pub fn install_for_three_speakers() {
+  (cy, di, ed, flo) = (sign_up("cy"), sign_up("di"), sign_up("ed"), sign_up("flo"))
+  for speaker in [cy, di, ed] {
+    for _ in 0..20 { _ = new_fitting(speaker, flo, []) }
+  }
+
+  expect cy.post("/fittings", `{"name":"One more"}`).status() == 409
+
+  first = flo.get("/fittings")
+  expect first.int_at("fittings.size") == 50
+  second = flo.get("/fittings?from={first.text_at("next")}")
+  expect second.int_at("fittings.size") == 10 and second.json_at("next") == "null"
+
+  expect cy.delete("/me").status() == 204
+  wait(1m)
+  left = flo.get("/fittings")
+  expect left.int_at("fittings.size") == 40 and left.json_at("next") == "null"
+}
+
+test "a speaker has 20 fittings at most, and an installer's are listed 50 at a time"
+    with scenarios {
+  with_server(() => install_for_three_speakers())
 }

@@ -1,9 +1,9 @@
 // Sittings, their prompts and their answers.
 import tasks
-import server/scenarios
+import server/scenarios { TestClient }
 import ../words { Words }
-import ./requests { answer, choose, put_action, start_sitting }
-import ./set_up { set_up_home, sit, with_server }
+import ./requests { answer, choose, of_each_action, progress, put_action, sign_up, start_sitting }
+import ./set_up { new_fitting, set_up_home, sit, sit_with, with_server }
 
 test "a sitting stops at the chosen number, even if the installer adds work" with scenarios {
   with_server(() => {
@@ -117,4 +117,42 @@ test "whatever fails, an acknowledged answer is kept and a retry counts once" wi
     expect sam.get("{fitting}/actions/bed").int_at("mishearings.0.times") == 1
     expect sam.get("{fitting}/sitting").int_at("prompts_given") == 2
   })
+}
+
+pub fn sit_with_no_actions(sam: TestClient, ida: TestClient) {
+  fitting = new_fitting(sam, ida, [])
+  expect sam.get("{fitting}/sitting").status() == 404
+
+  started = start_sitting(sam, fitting, 5)
+  expect started.status() == 201 and started.json_at("prompt") == "null"
+  expect started.int_at("prompts_given") == 0 and started.text_at("ended") == "nothing_to_test"
+
+  stopped = sam.post("{fitting}/sitting/stop", "")
+  expect stopped.status() == 200 and stopped.text_at("ended") == "nothing_to_test"
+}
+
+test "a sitting with nothing to test has ended as it starts" with scenarios {
+  with_server(() => sit_with_no_actions(sign_up("sam"), sign_up("ida")))
+}
+
+pub fn keep_and_forgive_misses(sam: TestClient, ida: TestClient) {
+  fitting = new_fitting(sam, ida, [("bed", 6, ["bed up"]), ("shades", 1, ["open the shades"])])
+  _ = sit_with(sam, fitting, [("bed up", ""), ("bed up", "")])
+  expect of_each_action(sam, fitting, "status") == ["passed", "passed"]
+
+  _ = ida.post("{fitting}/actions/shades/retest", "")
+  first = start_sitting(sam, fitting, 5)
+  expect first.text_at("prompt.action") == "shades"
+  second = answer(sam, fitting, first, "bet up")
+  expect progress(sam, fitting, "bed") == "testing 3" and second.text_at("prompt.action") == "bed"
+  _ = answer(sam, fitting, second, "")
+  expect progress(sam, fitting, "bed") == "unreliable 3"
+
+  _ = put_action(ida, fitting, "blinds", 1, ["blinds up"])
+  expect progress(sam, fitting, "bed") == "testing 3"
+}
+
+test "a test keeps its misses when another phrase is misheard, but not when a similar one is added"
+    with scenarios {
+  with_server(() => keep_and_forgive_misses(sign_up("sam"), sign_up("ida")))
 }
