@@ -33,6 +33,16 @@ pub data Test { repeats_due: Size, misses: Size = 0 }
 const quick_test = Test { repeats_due: 1 }
 const full_test = Test { repeats_due: 3 }
 
+// A test is set back in one of two ways, other than by a miss of its own.
+//
+// **Restarting** makes three hearings due, and forgives the misses. It follows an edit that may
+// have removed their cause: a retest, or a change to a phrase that resembles this one.
+fn Test.restart(edit self) { self = full_test }
+
+// **Prolonging** makes three hearings due, and keeps the misses. It follows a new mishearing or
+// noise. If that forgave them, two unreliable phrases could keep excusing each other.
+fn Test.prolong(edit self) { @repeats_due = max(@repeats_due, full_test.repeats_due) }
+
 // Whether an action's command should ask for a yes first. With `auto`, the service decides.
 pub type Ask = auto | always | never
 
@@ -42,9 +52,9 @@ pub type Vocabulary {
   pub readonly actions: Map<Text, Action> = Map(),
   pub readonly mishearings: Mishearings = Mishearings(),
 }
-  // **Retesting.** When an action gains, changes or loses its phrase, every other phrase that
-  // resembles the old one or the new one starts its test again.
-  claim every method { reopens_similar(old self, self) }
+  // **Retesting.** When an action gains, changes or loses its phrase, the test of every other
+  // phrase that resembles the old one or the new one is restarted.
+  claim every method { restarts_similar(old self, self) }
 
   // **No unearned pass.** A newly chosen phrase starts with an open test, which only `hear` can
   // move along.
@@ -80,7 +90,7 @@ spec fn Vocabulary.is_near(self, name: Str, phrase: Words) -> Bool {
   @phrase_of(name) is some(own) and @mishearings.resemble(own, phrase)
 }
 
-spec fn reopens_similar(before: Vocabulary, after: Vocabulary) -> Bool {
+spec fn restarts_similar(before: Vocabulary, after: Vocabulary) -> Bool {
   opaque
   every changed: Text, name: Text {
     if before.phrase_of(changed) != after.phrase_of(changed)
@@ -101,7 +111,7 @@ spec fn retests_lost_triggers(before: Vocabulary, after: Vocabulary) -> Bool {
 }
 
 // Whether a change brings no test nearer to passing, except by one hearing if `answer` recognized
-// its phrase. Misses are only forgiven by starting the whole test again.
+// its phrase. Misses are only forgiven with a full test due, as by a restart.
 pub fn is_earned(before: Vocabulary, after: Vocabulary, answer: Hearing?) -> Bool {
   every name, action in after.actions {
     test = action.test
@@ -168,8 +178,7 @@ spec fn spares_others(before: Vocabulary, after: Vocabulary, changed: Str) -> Bo
     if name != changed and before.actions.get(name) is some(was) {
       is_at_risk = before.phrase_of(changed) != after.phrase_of(changed)
         and (before.is_near(changed, was.phrase) or after.is_near(changed, was.phrase))
-      after.actions.get(name)
-        == if is_at_risk { Action { ..was, test: Test { repeats_due: 3 } } } else { was }
+      after.actions.get(name) == if is_at_risk { was.restarted() } else { was }
     }
   }
 }
@@ -290,7 +299,7 @@ fn Vocabulary.change_phrase(edit self, name: Str, take changed: Action?) {
   }
 
   claim identical(@actions.get(name), changed)
-  claim reopens_similar(old self, self)
+  claim restarts_similar(old self, self)
   claim spares_others(old self, self, name)
 
   var similar = List<Text>()
@@ -298,7 +307,7 @@ fn Vocabulary.change_phrase(edit self, name: Str, take changed: Action?) {
   if changed is some(now) { similar.append(@similar_actions(name, now.phrase)) }
 
   for other, edit action in @actions {
-    if similar.has(other) { action.test = full_test }
+    if similar.has(other) { action.test.restart() }
   }
 
   match take changed {
@@ -307,17 +316,16 @@ fn Vocabulary.change_phrase(edit self, name: Str, take changed: Action?) {
   }
 }
 
-// Starts an action's test again, as after a noisy sitting or a change in the speaker's voice.
+// Restarts an action's test, as after a noisy sitting or a change in the speaker's voice.
 pub fn Vocabulary.retest(edit self, name: Str) {
   claim every other: Text {
     other == name or @actions.get(other) == (old @actions).get(other)
   }
 
-  claim if (old @actions).get(name) is some(was) {
-    @actions.get(name) == Action { ..was, test: Test { repeats_due: 3 } }
-  }
+  claim if (old @actions).get(name) is some(was) { @actions.get(name) == was.restarted() }
 
-  @actions[name] = Action { ..@action(name), test: full_test }
+  edit action = @actions.get(name) else fail error.not_found()
+  action.test.restart()
 }
 
 // A familiar mishearing counts as being recognized. The recognizer is consistent about it, so the
@@ -363,7 +371,7 @@ pub fn Vocabulary.hear(edit self, phrase: Words, heard: Words) -> Outcome {
   // What counts is a trigger from then on.
   claim if (old self).recognizes(phrase, heard) { @mishearings.should_trigger(heard, phrase) }
 
-  // Another phrase is retested exactly if a new mishearing of one in use could be taken for it.
+  // Another test is prolonged exactly if its phrase is at risk from a new mishearing of one in use.
   claim every name, was in old @actions {
     is_at_risk = heard != phrase
       and heard.text != ""
@@ -371,8 +379,7 @@ pub fn Vocabulary.hear(edit self, phrase: Words, heard: Words) -> Outcome {
       and (old @actions).any((_, action) => action.phrase == phrase)
       and @mishearings.is_mistakable(heard, was.phrase)
     if was.phrase != phrase {
-      @actions.get(name)?.test
-        == if is_at_risk { Test { ..was.test, repeats_due: 3 } } else { was.test }
+      @actions.get(name)?.test == if is_at_risk { was.prolonged().test } else { was.test }
     }
   }
 
@@ -395,29 +402,39 @@ pub fn Vocabulary.hear(edit self, phrase: Words, heard: Words) -> Outcome {
   }
 
   if heard != phrase { @mishearings.record(phrase, heard) }
-  if not @is_in_use(phrase) { return outcome }
-
+  if is_new and outcome is :misheard | :noise { @prolong_at_risk(phrase, heard) }
   for _, edit action in @actions {
-    if action.phrase == phrase {
-      action.test = action.test.after(outcome)
-    } else if is_new
-        and outcome is :misheard | :noise
-        and @mishearings.is_mistakable(heard, action.phrase) {
-      // Its misses stand, or two unreliable phrases could keep excusing each other.
-      action.test.repeats_due = full_test.repeats_due
-    }
+    if action.phrase == phrase { action.test = action.test.after(outcome) }
   }
 
   outcome
+}
+
+fn Test.after(self, outcome: Outcome) -> Test {
+  match outcome {
+    :exact | :familiar => Test { ..self, repeats_due: max(@repeats_due - 1, 0) }
+    :misheard | :silence | :noise => Test { ..full_test, misses: @misses + 1 }
+  }
+}
+
+// Prolongs the test of each phrase that `heard` could be taken for, once it's newly on record for
+// `phrase`. That includes `phrase` itself. One that's no longer in use puts no other at risk.
+fn Vocabulary.prolong_at_risk(edit self, phrase: Words, heard: Words) {
+  if not @is_in_use(phrase) { return }
+  for _, edit action in @actions {
+    if @mishearings.is_mistakable(heard, action.phrase) { action.test.prolong() }
+  }
 }
 
 fn Vocabulary.is_in_use(self, phrase: Words) -> Bool {
   @actions.any((_, action) => action.phrase == phrase)
 }
 
-// Whether this is `was` with three hearings due, and with the same misses.
-spec fn Action.reopens(self, was: Action) -> Bool {
-  self == Action { ..was, test: Test { ..was.test, repeats_due: max(was.test.repeats_due, 3) } }
+// The claims' own words for `Test.restart` and `Test.prolong`.
+spec fn Action.restarted(self) -> Action { Action { ..self, test: Test { repeats_due: 3 } } }
+
+spec fn Action.prolonged(self) -> Action {
+  Action { ..self, test: Test { ..@test, repeats_due: max(@test.repeats_due, 3) } }
 }
 
 // Records that `phrase` was misheard at home. That isn't a try in any test, so it's neither a
@@ -436,13 +453,13 @@ pub fn Vocabulary.correct(edit self, phrase: Words, heard: Words, approved: [Wor
           and (old @mishearings).shared_transcript(phrase, other) is none
       })
 
-  // A test is reopened exactly if a new mishearing of a phrase in use could be taken for its own.
+  // A test is prolonged exactly if a new mishearing of a phrase in use could be taken for its own.
   claim every name, was in old @actions {
     is_at_risk = (old @mishearings).times(phrase, heard) == 0
       and @mishearings.times(phrase, heard) > 0
       and (old @actions).any((_, action) => action.phrase == phrase)
       and (was.phrase == phrase or @mishearings.is_mistakable(heard, was.phrase))
-    @actions.get(name) is some(now) and if is_at_risk { now.reopens(was) } else { now == was }
+    @actions.get(name) == if is_at_risk { was.prolonged() } else { was }
   }
 
   is_new = @mishearings.times(phrase, heard) == 0
@@ -453,12 +470,7 @@ pub fn Vocabulary.correct(edit self, phrase: Words, heard: Words, approved: [Wor
   }
 
   @mishearings.record_correction(phrase, heard)
-  if not is_new or not @is_in_use(phrase) { return }
-
-  // Now that the words are on its record, the phrase itself is one that they could be taken for.
-  for _, edit action in @actions {
-    if @mishearings.is_mistakable(heard, action.phrase) { action.test = action.test.reopened() }
-  }
+  if is_new { @prolong_at_risk(phrase, heard) }
 }
 
 // Records that `heard` triggered the command of `phrase` when he had given none. A phrase's own
@@ -469,27 +481,16 @@ pub fn Vocabulary.call_noise(edit self, phrase: Words, heard: Words) {
       == ((old @mishearings).is_noise(words) or (words == heard and heard != phrase))
   }
 
-  // A test is reopened exactly if its phrase has been heard as those words.
+  // A test is prolonged exactly if its phrase has been heard as those words.
   claim every name, was in old @actions {
     is_at_risk = heard != phrase and (old @mishearings).times(was.phrase, heard) > 0
-    @actions.get(name) is some(now) and if is_at_risk { now.reopens(was) } else { now == was }
+    @actions.get(name) == if is_at_risk { was.prolonged() } else { was }
   }
 
   if heard == phrase { return }
   @mishearings.record_noise(heard)
   for _, edit action in @actions {
-    if @mishearings.times(action.phrase, heard) > 0 { action.test = action.test.reopened() }
-  }
-}
-
-fn Test.reopened(self) -> Test {
-  Test { ..self, repeats_due: max(@repeats_due, full_test.repeats_due) }
-}
-
-fn Test.after(self, outcome: Outcome) -> Test {
-  match outcome {
-    :exact | :familiar => Test { ..self, repeats_due: max(@repeats_due - 1, 0) }
-    :misheard | :silence | :noise => Test { ..full_test, misses: @misses + 1 }
+    if @mishearings.times(action.phrase, heard) > 0 { action.test.prolong() }
   }
 }
 

@@ -24,13 +24,13 @@ test "a phrase needs one hearing, or three once another resembles it" {
   expect (home.due("bed"), home.due("blinds"), home.due("help")) == (3, 3, 1)
 }
 
-test "changing a phrase reopens those that resemble the old one, and no others" {
+test "changing a phrase restarts those that resemble the old one, and no others" {
   var home = tested_home()
   home.choose_phrase("blinds", Words("open the shades"))
   expect (home.due("bed"), home.due("blinds"), home.due("help")) == (3, 1, 0)
 }
 
-test "changing a phrase reopens those that resemble the new one" {
+test "changing a phrase restarts those that resemble the new one" {
   var home = tested_home()
   home.choose_phrase("blinds", Words("call for kelp"))
   expect (home.due("blinds"), home.due("help")) == (3, 3)
@@ -47,7 +47,7 @@ test "dropping a phrase from the candidates, or removing its action, is a change
   expect (home.due("bed"), home.due("help")) == (3, 0)
 }
 
-test "an edit that keeps the phrase reopens nothing" {
+test "an edit that keeps the phrase restarts nothing" {
   var home = tested_home()
   home.put_action("blinds", 9, [Words("let in the sun"), Words("blinds up")])
   home.choose_phrase("blinds", Words("Blinds up!"))
@@ -134,7 +134,7 @@ test "a shared transcript confuses both actions until one phrase is replaced" {
   expect home.status("bed") == :testing and home.status("blinds") == :testing
 }
 
-test "a new mishearing reopens only the phrases that it could be taken for" {
+test "a new mishearing prolongs the tests of only the phrases that it could be taken for" {
   var home = tested_home()
   say(edit home, "blinds up", ["all four help"])
   expect (home.due("bed"), home.due("help")) == (0, 3)
@@ -179,7 +179,7 @@ test "a full record takes no new phrase, and still counts every answer" {
   home.remove_action("blinds")
 }
 
-test "a new correction reopens its phrase and those at risk, and a repeat moves no test" {
+test "a new correction prolongs its own test and those at risk, and a repeat moves no test" {
   var home = tested_home()
   for _, edit action in home.actions { action.test.misses = 2 }
 
@@ -248,7 +248,7 @@ test "a mishearing counts toward ruling a phrase out only if a sitting recorded 
   expect home.status("bed") == :unreliable
 }
 
-test "noise reopens every phrase that was heard as it, with no miss" {
+test "noise prolongs the test of every phrase that was heard as it, with no miss" {
   var home = tested_home()
   (bed, noise) = (Words("bed up"), Words("hello"))
   for phrase in [bed, Words("call for help")] { home.mishearings.record(phrase, noise) }
@@ -259,7 +259,7 @@ test "noise reopens every phrase that was heard as it, with no miss" {
     == [Test { repeats_due: 3 }, Test { repeats_due: 0 }, Test { repeats_due: 3, misses: 2 }]
 }
 
-test "noise reopens no phrase that it only sounds like, and is a miss for any phrase but itself" {
+test "noise spares a phrase that it only sounds like, and is a miss for any phrase but itself" {
   var home = tested_home()
   (bed, blinds, noise) = (Words("bed up"), Words("blinds up"), Words("call for kelp"))
   home.mishearings.record(bed, noise)

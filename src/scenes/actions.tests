@@ -32,8 +32,8 @@ test "a test can be started again by hand" with scenarios {
   with_server(() => {
     (sam, ida, fitting) = set_up_home()
     expect sam.get("{fitting}/actions").int_at("actions.2.repeats_due") == 1
-    reopened = ida.post("{fitting}/actions/help/retest", "")
-    expect reopened.text_at("status") == "testing" and reopened.int_at("repeats_due") == 3
+    retested = ida.post("{fitting}/actions/help/retest", "")
+    expect retested.text_at("status") == "testing" and retested.int_at("repeats_due") == 3
     expect ida.post("{fitting}/actions/fan/retest", "").status() == 404
   })
 }
