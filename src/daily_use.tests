@@ -58,11 +58,11 @@ data Entry {
 }
 
 // A use's id is its position in `entries`. `misheard` pairs an action with what it was heard as.
-// `taught` has those pairs that were first recorded by a correction.
+// `from_corrections` has those pairs that were first recorded by a correction.
 data Diary {
   entries: List<Entry> = [],
   misheard: List<(Text, Text)> = [("nurse", "nurse"), ("nurse", "nurse")],
-  taught: List<(Text, Text)> = [],
+  from_corrections: List<(Text, Text)> = [],
   raised: Set<Text> = Set(),
   second: Int = 0,
 }
@@ -91,15 +91,15 @@ fn Diary.can_mean(self, heard: Str, action: Str) -> Bool {
   action_for(heard) == action or @misheard.has((action, heard))
 }
 
-fn Diary.teach(edit self, action: Str, heard: Str) {
+fn Diary.note_mishearing(edit self, action: Str, heard: Str) {
   if not @misheard.has((action, heard)) {
     is_news = names.any(other => {
       @can_mean(heard, other)
         and not transcripts.any(each => @can_mean(each, action) and @can_mean(each, other))
     })
 
-    if @taught.count(pair => pair.0 == action) >= 10 and not is_news { return }
-    @taught.push((action, heard))
+    if @from_corrections.count(pair => pair.0 == action) >= 10 and not is_news { return }
+    @from_corrections.push((action, heard))
   }
 
   @misheard.push((action, heard))
@@ -116,7 +116,7 @@ fn Diary.correct(edit self, at: Int, meant: Text?) -> Text {
 
   if @state(at) is :asking { @entries[at].yes = false }
   @entries[at].is_corrected = true
-  if meant is some(action) { @teach(action, heard) }
+  if meant is some(action) { @note_mishearing(action, heard) }
   ""
 }
 

@@ -2,8 +2,15 @@
 import server/store
 import ./words { Sound, Words }
 
-// A phrase is given up on once sittings have found this many different mishearings of it.
-pub const max_per_phrase = 10
+// A phrase has two separate limits on its different mishearings, each of which is counted under
+// whichever recorded it first: a sitting or a correction.
+//
+// A phrase is given up on once sittings have recorded this many.
+const max_from_sittings = 10
+
+// Once corrections have recorded this many, they only add those that reveal a confusion. They never
+// rule a phrase out, since months of use would do that to a good one.
+const max_from_corrections = 10
 
 // What the recognizer made of one phrase, on one occasion.
 pub data Hearing { phrase: Words, heard: Words }
@@ -11,15 +18,15 @@ pub data Hearing { phrase: Words, heard: Words }
 // How often each phrase was heard as something else, or as silence. Records are kept by phrase and
 // never removed, so dropping a phrase and choosing it again doesn't hide its past. `noise` has the
 // mishearings that have also come when he gave no command, and they're never removed either.
-// `taught` counts how many of a phrase's different mishearings were first recorded by a correction.
+// `from_corrections` counts each phrase's different mishearings that a correction recorded first.
 pub type Mishearings {
   by_phrase: Map<Words, Map<Words, Size>> = Map(),
   noise: Set<Words> = Set(),
-  taught: Map<Words, Size> = Map(),
+  from_corrections: Map<Words, Size> = Map(),
 }
 
 pub Mishearings is Equal
-pub Mishearings is store.Row
+pub Mishearings is store.Row { from_corrections as "taught" }
 
 pub fn Mishearings.new() -> Mishearings {
   claim every phrase: Words, heard: Words { result.times(phrase, heard) == 0 }
@@ -41,7 +48,7 @@ pub spec fn Mishearings.should_trigger(self, heard: Words, phrase: Words) -> Boo
   heard == phrase or (heard.text != "" and @times(phrase, heard) > 1 and not @is_noise(heard))
 }
 
-pub fn Mishearings.record(edit self, phrase: Words, heard: Words) {
+fn Mishearings.add(edit self, phrase: Words, heard: Words) {
   claim every said: Words, transcript: Words {
     @was_heard_as(said, transcript)
       == ((old self).was_heard_as(said, transcript) or (said == phrase and transcript == heard))
@@ -57,14 +64,39 @@ pub fn Mishearings.record(edit self, phrase: Words, heard: Words) {
   counts.get_or_insert(heard, 0) += 1
 }
 
-pub fn Mishearings.record_correction(edit self, phrase: Words, heard: Words) {
-  claim every said: Words { @is_hopeless(said) == (old self).is_hopeless(said) }
-
-  if @by_phrase.get(phrase)?.has(heard) != true { @taught.get_or_insert(phrase, 0) += 1 }
-  @record(phrase, heard)
+pub fn Mishearings.record_from_sitting(edit self, phrase: Words, heard: Words) {
+  @add(phrase, heard)
 }
 
-pub fn Mishearings.taught_count(self, phrase: Words) -> Size { @taught.get(phrase) else 0 }
+pub fn Mishearings.record_from_correction(edit self, phrase: Words, heard: Words) {
+  claim every said: Words { @is_hopeless(said) == (old self).is_hopeless(said) }
+
+  is_new = @by_phrase.get(phrase)?.has(heard) != true
+  if is_new { @from_corrections.get_or_insert(phrase, 0) += 1 }
+  @add(phrase, heard)
+}
+
+pub fn Mishearings.count_from_corrections(self, phrase: Words) -> Size {
+  @from_corrections.get(phrase) else 0
+}
+
+// Only the corrections' count is stored, and a sitting recorded all the rest. That includes any
+// from a build that didn't count the two apart.
+fn Mishearings.count_from_sittings(self, phrase: Words) -> Int {
+  (@by_phrase.get(phrase)?.size else 0) - @count_from_corrections(phrase)
+}
+
+pub fn Mishearings.is_hopeless(self, phrase: Words) -> Bool {
+  @count_from_sittings(phrase) >= max_from_sittings
+}
+
+// Whether a correction of `heard` to `phrase` should be recorded. A repeat always is. `approved`
+// has the phrases of the approved list.
+pub fn Mishearings.takes_correction(self, phrase: Words, heard: Words, approved: [Words]) -> Bool {
+  @times(phrase, heard) > 0
+    or @count_from_corrections(phrase) < max_from_corrections
+    or approved.any(other => @would_confuse(phrase, heard, other))
+}
 
 pub fn Mishearings.record_noise(edit self, heard: Words) { @noise.add(heard) }
 
@@ -124,10 +156,6 @@ fn times_in(answer: Hearing?, phrase: Words, heard: Words) -> Int {
 
 // The number of different mishearings, over all phrases.
 pub fn Mishearings.size(self) -> Int { @by_phrase.map((_, counts) => counts.size).sum() }
-
-pub fn Mishearings.is_hopeless(self, phrase: Words) -> Bool {
-  (@by_phrase.get(phrase)?.size else 0) - @taught_count(phrase) >= max_per_phrase
-}
 
 // The phrase itself, and then each transcript that was recorded for it.
 pub fn Mishearings.transcripts(self, phrase: Words) -> List<Words> {
@@ -209,7 +237,7 @@ fn Mishearings.is_transcript_of(self, transcript: Words, phrase: Words) -> Bool 
 
 // Whether `heard`, as a mishearing of `phrase`, would be the first transcript that it shares with
 // `other`.
-pub fn Mishearings.would_confuse(self, phrase: Words, heard: Words, other: Words) -> Bool {
+fn Mishearings.would_confuse(self, phrase: Words, heard: Words, other: Words) -> Bool {
   claim result == (@can_mean(heard, other) and @shared_transcript(phrase, other) is none)
 
   @is_transcript_of(heard, other) and @shared_transcript(phrase, other) is none

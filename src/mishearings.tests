@@ -1,6 +1,6 @@
 fn recorded(pairs: [(Str, Str)]) -> Mishearings {
   var mishearings = Mishearings()
-  for (phrase, heard) in pairs { mishearings.record(Words(phrase), Words(heard)) }
+  for (phrase, heard) in pairs { mishearings.record_from_sitting(Words(phrase), Words(heard)) }
 
   mishearings
 }
@@ -37,11 +37,13 @@ test "a mishearing makes a phrase resemble one that it doesn't sound like" {
   expect log.resemble(bed, shades) and log.resemble(shades, bed)
 }
 
-test "a phrase is hopeless after ten different mishearings" {
+test "a phrase is hopeless after ten different mishearings in sittings" {
   var log = Mishearings()
   for number in 0..10 {
     expect not log.is_hopeless(Words("fan"))
-    for _ in 0..2 { log.record(Words("fan"), Words("noise {number}")) }
+    for _ in 0..2 {
+      log.record_from_sitting(Words("fan"), Words("noise {number}"))
+    }
   }
 
   expect log.is_hopeless(Words("fan"))

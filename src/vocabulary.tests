@@ -57,7 +57,7 @@ test "an edit that keeps the phrase restarts nothing" {
 
 test "a phrase that's taken, or known to be confused, is passed over or refused" {
   var home = tested_home()
-  home.mishearings.record(Words("head up"), Words("bed up"))
+  home.mishearings.record_from_sitting(Words("head up"), Words("bed up"))
   home.add("head", ["Bed up", "head up", "lift my pillow"])
   expect home.action("head").phrase == Words("lift my pillow")
 
@@ -72,7 +72,10 @@ test "a phrase that's taken, or known to be confused, is passed over or refused"
 test "a phrase that comes back is tested afresh, and in full if it was ever misheard" {
   var home = tested_home()
   was_misheard = each(true, false)
-  if was_misheard { home.mishearings.record(Words("call for help"), Words("")) }
+  if was_misheard {
+    home.mishearings.record_from_sitting(Words("call for help"), Words(""))
+  }
+
   for phrase in ["emergency", "call for help"] { home.choose_phrase("help", Words(phrase)) }
 
   expect home.due("help") == if was_misheard { 3 } else { 1 }
@@ -152,7 +155,9 @@ test "an answer for a replaced phrase is recorded, and moves no test" {
 
 test "a full record takes no new phrase, and still counts every answer" {
   var home = tested_home()
-  for number in 0..1_999 { home.mishearings.record(Words("{number}"), Words("noise")) }
+  for number in 0..1_999 {
+    home.mishearings.record_from_sitting(Words("{number}"), Words("noise"))
+  }
 
   home.choose_phrase("help", Words("emergency"))
   say(edit home, "bed up", ["bet up"])
@@ -203,10 +208,13 @@ test "a correction for a replaced phrase is recorded, and moves no test" {
   expect home.choose_phrase("blinds", Words("blinds up")) fails error.Error { status: 409, .. }
 }
 
-test "corrections teach a phrase ten mishearings, whatever sittings found, and count any repeat" {
+test "corrections record ten mishearings, whatever sittings found, and count any repeat" {
   var home = tested_home()
   (bed, from_sittings) = (Words("bed up"), each(0, 9, 10))
-  for number in 0..from_sittings { home.mishearings.record(bed, Words("sitting {number}")) }
+  for number in 0..from_sittings {
+    home.mishearings.record_from_sitting(bed, Words("sitting {number}"))
+  }
+
   for number in 0..10 { home.correct(bed, Words("{number}"), [bed]) }
 
   expect home.mishearings.of(bed).size == from_sittings + 10
@@ -224,9 +232,9 @@ test "past ten, a correction records only the first transcript that's shared wit
   var home = tested_home()
   (bed, blinds, help) = (Words("bed up"), Words("blinds up"), Words("call for help"))
   approved = [bed, blinds, help]
-  for heard in ["", "hello"] { home.mishearings.record(help, Words(heard)) }
+  for heard in ["", "hello"] { home.mishearings.record_from_sitting(help, Words(heard)) }
 
-  home.mishearings.record(bed, Words(""))
+  home.mishearings.record_from_sitting(bed, Words(""))
   for number in 0..10 { home.correct(bed, Words("{number}"), approved) }
 
   (first, second) = each((help, Words("hello")), (Words("hello"), help))
@@ -239,8 +247,8 @@ test "past ten, a correction records only the first transcript that's shared wit
 test "a mishearing counts toward ruling a phrase out only if a sitting recorded it first" {
   var home = tested_home()
   bed = Words("bed up")
-  home.correct(bed, Words("taught"), [])
-  say(edit home, "bed up", ["taught", "", "1", "2", "3", "4", "5", "6", "7", "8"])
+  home.correct(bed, Words("corrected"), [])
+  say(edit home, "bed up", ["corrected", "", "1", "2", "3", "4", "5", "6", "7", "8"])
   home.correct(bed, Words("8"), [])
   home.retest("bed")
   expect home.status("bed") == :testing
@@ -251,7 +259,9 @@ test "a mishearing counts toward ruling a phrase out only if a sitting recorded 
 test "noise prolongs the test of every phrase that was heard as it, with no miss" {
   var home = tested_home()
   (bed, noise) = (Words("bed up"), Words("hello"))
-  for phrase in [bed, Words("call for help")] { home.mishearings.record(phrase, noise) }
+  for phrase in [bed, Words("call for help")] {
+    home.mishearings.record_from_sitting(phrase, noise)
+  }
 
   home.actions["help"].test = Test { repeats_due: 1, misses: 2 }
   home.call_noise(bed, noise)
@@ -262,7 +272,7 @@ test "noise prolongs the test of every phrase that was heard as it, with no miss
 test "noise spares a phrase that it only sounds like, and is a miss for any phrase but itself" {
   var home = tested_home()
   (bed, blinds, noise) = (Words("bed up"), Words("blinds up"), Words("call for kelp"))
-  home.mishearings.record(bed, noise)
+  home.mishearings.record_from_sitting(bed, noise)
   home.call_noise(bed, noise)
   expect home.actions["bed"].test == Test { repeats_due: 3 }
   expect (home.due("blinds"), home.due("help")) == (0, 0)
@@ -277,7 +287,10 @@ test "noise spares a phrase that it only sounds like, and is a miss for any phra
 
 test "a phrase's own words aren't recorded as noise" {
   var home = tested_home()
-  if each(true, false) { home.mishearings.record(Words("blinds up"), Words("bed up")) }
+  if each(true, false) {
+    home.mishearings.record_from_sitting(Words("blinds up"), Words("bed up"))
+  }
+
   before = copy home
   home.call_noise(Words("bed up"), Words("bed up"))
   expect home == before
@@ -293,7 +306,7 @@ test "the least risky replacement comes first, and a confused one isn't proposed
   expect home.proposed("blinds") == ["open the shades", "daylight", "call for kelp"]
   expect home.replacements("blinds")[2].similar_actions == ["help"]
 
-  home.mishearings.record(Words("open the shades"), Words(""))
-  home.mishearings.record(Words("daylight"), Words("call for help"))
+  home.mishearings.record_from_sitting(Words("open the shades"), Words(""))
+  home.mishearings.record_from_sitting(Words("daylight"), Words("call for help"))
   expect home.proposed("blinds") == ["call for kelp", "open the shades"]
 }

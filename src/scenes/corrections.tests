@@ -157,7 +157,7 @@ test "a correction can't bring back a phrase that's heard as another command" wi
   with_server(() => { _ = say_a_dropped_phrase(sign_up("sam"), sign_up("ida")) })
 }
 
-test "a dropped phrase may be corrected to the command that it's heard as, or taught in a sitting"
+test "a dropped phrase may be corrected to the command that it's heard as, or recur in a sitting"
     with scenarios {
   with_server(() => {
     sam = sign_up("sam")

@@ -1,10 +1,6 @@
 // What a sitting's answer, a correction or a call of noise does to the record and to the tests.
 part of vocabulary
 
-// Once corrections have recorded this many different mishearings of a phrase, they only add those
-// that reveal a confusion.
-const max_taught = 10
-
 // A familiar mishearing counts as being recognized. The recognizer is consistent about it, so the
 // command list can accept it, unless he has called it noise.
 pub type Outcome = exact | familiar | misheard | silence | noise
@@ -61,7 +57,7 @@ pub fn Vocabulary.hear(edit self, phrase: Words, heard: Words) -> Outcome {
     :familiar
   }
 
-  if heard != phrase { @mishearings.record(phrase, heard) }
+  if heard != phrase { @mishearings.record_from_sitting(phrase, heard) }
   if is_new and outcome is :misheard | :noise { @prolong_at_risk(phrase, heard) }
   for _, edit action in @actions {
     if action.phrase == phrase { action.test = action.test.after(outcome) }
@@ -83,11 +79,11 @@ pub fn Vocabulary.correct(edit self, phrase: Words, heard: Words, approved: [Wor
   require heard != phrase, not heard.is_silence()
   claim @mishearings.adds_only(old @mishearings, Hearing { phrase, heard })
 
-  // It's recorded, unless corrections have taught the phrase ten already, and it's no news of a
-  // confusion.
+  // It's recorded, unless corrections have recorded ten for the phrase already, and it's no news of
+  // a confusion.
   claim (@mishearings.times(phrase, heard) > (old @mishearings).times(phrase, heard))
     == ((old @mishearings).times(phrase, heard) > 0
-      or (old @mishearings).taught_count(phrase) < 10
+      or (old @mishearings).count_from_corrections(phrase) < 10
       or any other in approved {
         (old @mishearings).can_mean(heard, other)
           and (old @mishearings).shared_transcript(phrase, other) is none
@@ -102,14 +98,10 @@ pub fn Vocabulary.correct(edit self, phrase: Words, heard: Words, approved: [Wor
     @actions.get(name) == if is_at_risk { was.prolonged() } else { was }
   }
 
-  is_new = @mishearings.times(phrase, heard) == 0
-  if is_new
-      and @mishearings.taught_count(phrase) >= max_taught
-      and not approved.any(other => @mishearings.would_confuse(phrase, heard, other)) {
-    return
-  }
+  if not @mishearings.takes_correction(phrase, heard, approved) { return }
 
-  @mishearings.record_correction(phrase, heard)
+  is_new = @mishearings.times(phrase, heard) == 0
+  @mishearings.record_from_correction(phrase, heard)
   if is_new { @prolong_at_risk(phrase, heard) }
 }
 
