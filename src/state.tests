@@ -342,6 +342,15 @@ test "a new approval forgets every use" {
   expect broken == if forgets { "" } else { "a new approval forgets every use" }
 }
 
+test "only an approval empties the uses" {
+  var before = in_daily_use(["fan on"])
+  seen = approval.show(before.list()).fingerprint
+  var home = before.home()
+  _ = home.hear(Words("fan on"), Words("fan on"))
+  before.approvals.put("home", Private("home", Approval(home, seen, Moment.epoch() - 1s)))
+  expect broken_rule(before, "sam", add_use_log) == "a use runs once, as the approved list says"
+}
+
 test "daily use takes no hearing off a test" {
   var before = in_daily_use([])
   before.save_sitting(Sitting.start(5, before.home(), "prompt"))
