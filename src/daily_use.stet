@@ -203,6 +203,10 @@ pub fn UseLog.confirm(edit self, id: Str, yes: Bool, now: Moment) -> Use {
   use
 }
 
+// A correction is refused with this if it would bring back a phrase that's heard as a trigger of
+// another action than the one that he meant.
+pub data DroppedPhrase { triggers_action: Text }
+
 // He wanted the action `meant`, so the words were a mishearing of its approved phrase.
 pub fn UseLog.correct(
   edit self,
@@ -255,12 +259,8 @@ pub fn UseLog.correct(
     else fail error.conflict("the approved list has no such action", code: "not_approved")
 
   if use.heard.is_silence() or use.action == command.action { fail not_a_mistake() }
-  if use.action is none and endangered(approved, home, use.heard, meant) is some(other) {
-    fail error.with_sentence(
-      error.conflict("that phrase has been heard as another command", code: "unusable_phrase"),
-      `that phrase has been heard as a trigger of {action}`,
-      [("action", other.action)],
-    )
+  if use.action is none and wrongly_triggered_by(use.heard, meant, approved, home) is some(other) {
+    fail DroppedPhrase { triggers_action: other.action }
   }
 
   home.correct(command.phrase, use.heard, approved.commands.map(each => each.phrase))
@@ -268,7 +268,12 @@ pub fn UseLog.correct(
 }
 
 // A command other than `meant` that saying `phrase` has been known to trigger.
-fn endangered(approved: CommandList, home: Vocabulary, phrase: Words, meant: Str) -> read Command? {
+fn wrongly_triggered_by(
+  phrase: Words,
+  meant: Str,
+  approved: CommandList,
+  home: Vocabulary,
+) -> read Command? {
   approved.commands.first_where(other => {
     other.action != meant and other.triggers.any(heard => home.mishearings.times(phrase, heard) > 0)
   })

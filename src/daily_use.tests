@@ -120,8 +120,14 @@ fn Diary.correct(edit self, at: Int, meant: Text?) -> Text {
   ""
 }
 
-fn refusal(attempt: fn() -> Use fails error.Error) -> Text {
-  _ = attempt() catch failure { return "{failure.code}" }
+fn refusal(attempt: fn() -> Use fails error.Error | DroppedPhrase) -> Text {
+  _ = attempt() catch failure {
+    return match failure {
+      error.Error(refused) => "{refused.code}"
+      DroppedPhrase(_) => "unusable_phrase"
+    }
+  }
+
   ""
 }
 

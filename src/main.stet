@@ -2,8 +2,6 @@
 // NOTES.md lists the rules that must always hold, and README.md says what checks each of them.
 
 import cores
-import error
-import json
 import settings
 import system
 import server/auth
@@ -53,20 +51,6 @@ fn sign_in(request: http.SignInRequest) -> auth.SignIn<Text> {
   members.identify_caller(request, database.members())
 }
 
-// A refused correction names an action in its sentence, which is kept out of the log. The library's
-// replies leave sentences out.
-fn refusal(request: http.Request, failure: error.Error) -> http.Response {
-  if failure.code == "unusable_phrase" and failure.sentence() is some((sentence, values)) {
-    var message = copy sentence
-    for (name, value) in values { message = message.replace("\{{name}\}", value) }
-
-    body = json.object().put("error", failure.code).put("message", message)
-    return http.json(failure.status, body.finish())
-  }
-
-  http.coded_errors(request, failure)
-}
-
 // His home stops when his client is signed out, so a sign-in that's in use lasts ten years.
 const sign_ins = members.Options { lifetime: 3_650 * 24h, idle_timeout: 30 * 24h }
 
@@ -87,7 +71,8 @@ fn main() {
     // Up to four cores serve requests. They share what's provided above, and each has its own
     // copy of anything that's created inside this call.
     cores.each(config.core_count(port), _ => {
-      http.serve(host, port, http_config, sign_in, refusal, add_routes, store: database.upkeep())
+      upkeep = database.upkeep()
+      http.serve(host, port, http_config, sign_in, http.coded_errors, add_routes, store: upkeep)
     })
   }
 }

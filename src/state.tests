@@ -15,7 +15,7 @@ fn sample_state() -> State {
 }
 
 // The name of the rule that the edit breaks, or "" if it's allowed.
-fn broken_rule(before: State, user_id: Str, make_edit: fn(edit State) fails error.Error) -> Text {
+fn broken_rule<E>(before: State, user_id: Str, make_edit: fn(edit State) fails E) -> Text {
   var after = copy before, tx = saved_state.fake_tx(user_id, Moment.epoch())
   make_edit(edit after)
   saved_state.run_rules(before, after, edit tx)

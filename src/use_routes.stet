@@ -6,8 +6,9 @@ import server/private_rows { Private }
 import server/verbs { Verbs }
 import ./access { Participant }
 import ./commands { CommandList }
-import ./daily_use { Reason, Situation, Use, UseLog, UseState }
+import ./daily_use { DroppedPhrase, Reason, Situation, Use, UseLog, UseState }
 import ./state { database, State }
+import ./vocabulary { Vocabulary }
 import ./words { Words, has_bracketed_mark }
 
 pub fn add_routes(edit router: http.Router<Text>) {
@@ -112,25 +113,47 @@ fn confirm(
 data Meant is Json { meant: Text }
 
 fn correct(caller: SignedIn<Text>, request: Request, id: Str, use: Str, given: Meant) -> Response {
+  report_mistake(caller, request, id, use, (log, home, approved, now) => {
+    log.correct(edit home, approved, use, given.meant, now)
+  })
+}
+
+fn call_noise(caller: SignedIn<Text>, request: Request, id: Str, use: Str) -> Response {
+  report_mistake(caller, request, id, use, (log, home, approved, now) => {
+    log.call_noise(edit home, approved, use, now)
+  })
+}
+
+// Saves what he says was wrong with a use, along with what that does to the actions.
+fn report_mistake(
+  caller: SignedIn<Text>,
+  request: Request,
+  id: Str,
+  use: Str,
+  report: fn(
+    edit UseLog,
+    edit Vocabulary,
+    CommandList,
+    Moment,
+  ) -> Use fails error.Error | DroppedPhrase,
+) -> Response {
   database.write(request, caller, (state, tx) => {
     speaker = access.speaker(state, tx, id)
     var (log, approved) = uses_and_list(state, speaker)
     var home = speaker.vocabulary(state)
-    corrected = log.correct(edit home, approved, use, given.meant, tx.now)
+    corrected = report(edit log, edit home, approved, tx.now) catch DroppedPhrase(dropped) {
+      return refuse(dropped)
+    }
+
     state.use_logs.put(id, Private(id, log))
     state.vocabularies.put(id, Private(id, home))
     http.json_of(200, reply_for(use, corrected, tx.now))
   })
 }
 
-fn call_noise(caller: SignedIn<Text>, request: Request, id: Str, use: Str) -> Response {
-  database.write(request, caller, (state, tx) => {
-    speaker = access.speaker(state, tx, id)
-    var (log, approved) = uses_and_list(state, speaker)
-    var home = speaker.vocabulary(state)
-    corrected = log.call_noise(edit home, approved, use, tx.now)
-    state.use_logs.put(id, Private(id, log))
-    state.vocabularies.put(id, Private(id, home))
-    http.json_of(200, reply_for(use, corrected, tx.now))
-  })
+// This has the shape of any other refusal. It's built here because an `error.Error`'s message can't
+// hold text that a user wrote, such as an action's name.
+fn refuse(dropped: DroppedPhrase) -> Response {
+  message = "that phrase has been heard as a trigger of {dropped.triggers_action}"
+  http.json(409, json.object().put("error", "unusable_phrase").put("message", message).finish())
 }

@@ -157,6 +157,19 @@ test "a correction can't bring back a phrase that's heard as another command" wi
   with_server(() => { _ = say_a_dropped_phrase(sign_up("sam"), sign_up("ida")) })
 }
 
+test "a correction that's refused for a dropped phrase doesn't use up its key" with scenarios {
+  with_server(() => {
+    sam = sign_up("sam")
+    fitting = say_a_dropped_phrase(sam, sign_up("ida"))
+    (use, keyed) = (says(sam, fitting, "blinds up"), sam.with_header("idempotency-key", "meant"))
+    for _ in 0..2 {
+      expect is_refused(correct(keyed, fitting, use, "blinds-up"), "unusable_phrase")
+    }
+
+    expect correct(keyed, fitting, use, "bed-up").status() == 200
+  })
+}
+
 test "a dropped phrase may be corrected to the command that it's heard as, or recur in a sitting"
     with scenarios {
   with_server(() => {
