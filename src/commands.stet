@@ -24,12 +24,14 @@ pub type CommandList { pub readonly commands: List<Command> }
 pub CommandList is Equal
 pub CommandList is store.Row
 
-// A costly action has to ask first (rule 5 in NOTES.md), so `never` can't switch that off.
+// From this cost, an action asks first whatever was chosen for it, even `never`.
+pub const must_ask_cost = 8
+
 table needs_confirmation(cost: Cost, ask: Ask, resembles_another: Bool) -> Bool {
-  8..=10 | _       | _    => true
-  _      | :always | _    => true
-  4..=7  | :auto   | true => true
-  _      | _       | _    => false
+  must_ask_cost..=10 | _       | _    => true
+  _                  | :always | _    => true
+  4..=10             | :auto   | true => true
+  _                  | _       | _    => false
 }
 
 spec fn has_rival(home: Vocabulary, command: Command) -> Bool {

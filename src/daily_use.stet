@@ -2,7 +2,7 @@
 // his corrections.
 import error
 import server/store
-import ./commands { Command, CommandList }
+import ./commands { Command, CommandList, must_ask_cost }
 import ./mishearings { Hearing }
 import ./vocabulary { Vocabulary, is_earned, keeps_tests }
 import ./words { Words }
@@ -178,7 +178,7 @@ fn UseLog.applies(
   Situation { approved, home, is_sitting_open, now: _ } = situation
   match reason {
     :costly => command.needs_confirmation
-      or (home.actions.get(command.action) is some(action) and action.cost >= 8)
+      or (home.actions.get(command.action) is some(action) and action.cost >= must_ask_cost)
     :confused => approved.commands.any(other => {
       other.action != command.action and home.mishearings.times(other.phrase, heard) > 0
     })

@@ -37,12 +37,14 @@ pub fn Sitting.start(limit: PromptLimit, home: Vocabulary, prompt_id: Str) -> Si
   sitting
 }
 
+pub fn Sitting.is_open(self) -> Bool { @ending is none }
+
 // The prompt that awaits an answer.
 pub fn Sitting.prompt(self) -> Prompt? {
   claim if result is some(prompt) { @prompts.has(prompt) }
   claim if @ending is not none { result is none }
 
-  if @ending is none { @prompts.last() } else { none }
+  if @is_open() { @prompts.last() } else { none }
 }
 
 // Records what was heard for the waiting prompt, and gives the next one under `next_id`.
@@ -91,7 +93,8 @@ fn Sitting.has_moved_on(self, earlier: Sitting) -> Bool {
 }
 
 // Whether this may be stored in place of `earlier`. An open sitting keeps its limit and its count,
-// and moves on by one answer at a time. One that has ended can only give way to a new one.
+// and moves on by one answer at a time. One that has ended can only give way to a new one. This
+// is one of the store's rules, so it reads `ending` for itself.
 pub fn Sitting.may_follow(self, earlier: Sitting?) -> Bool {
   if earlier is some(was) and was.ending is none {
     @limit == was.limit
@@ -104,7 +107,7 @@ pub fn Sitting.may_follow(self, earlier: Sitting?) -> Bool {
 }
 
 pub fn Sitting.stop(edit self) {
-  if @ending is none { @ending = :stopped }
+  if @is_open() { @ending = :stopped }
 }
 
 fn Sitting.advance(edit self, home: Vocabulary, prompt_id: Str) {

@@ -56,7 +56,7 @@ fn start(caller: SignedIn<Text>, request: Request, id: Str, new: NewSitting) -> 
 
   database.write(request, caller, (state, tx) => {
     speaker = access.speaker(state, tx, id)
-    if speaker.sitting(state) is some(latest) and latest.ending is none {
+    if speaker.sitting(state) is some(latest) and latest.is_open() {
       fail error.conflict("finish or stop the open sitting first", code: "sitting_open")
     }
 

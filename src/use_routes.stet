@@ -70,7 +70,7 @@ fn hear(caller: SignedIn<Text>, request: Request, id: Str, new: NewUse) -> Respo
     situation = Situation {
       approved,
       home: speaker.vocabulary(state),
-      is_sitting_open: speaker.sitting(state) is some(latest) and latest.ending is none,
+      is_sitting_open: speaker.sitting(state) is some(latest) and latest.is_open(),
       now: tx.now,
     }
 

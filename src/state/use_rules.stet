@@ -36,6 +36,7 @@ fn State.was_approved_at(self, id: Str, time: Moment) -> Bool {
   contents(id, @approvals.get(id))?.approved_at == time
 }
 
+// The route works this out too. So that the rule checks it, this doesn't call `Sitting.is_open`.
 fn situation_in(state: State, id: Str, now: Moment) -> Situation? {
   Situation {
     approved: (try contents(id, state.approvals.get(id))).list,
