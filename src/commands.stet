@@ -58,16 +58,8 @@ pub fn draft(home: Vocabulary) -> CommandList {
     }
   }
 
-  // A command is triggered by its phrase, and otherwise only by what that phrase was heard as.
-  claim if succeeds {
-    every command in result.commands {
-      command.triggers.has(command.phrase)
-        and every trigger in command.triggers { home.mishearings.can_mean(trigger, command.phrase) }
-    }
-  }
-
-  // **No stray trigger.** A mishearing is a trigger exactly if it came more than once, and he has
-  // never called it noise.
+  // **No stray trigger.** A command is triggered by exactly its phrase, and the mishearings that
+  // came more than once and that he has never called noise.
   claim if succeeds {
     every command in result.commands, heard: Words {
       command.triggers.has(heard) == home.mishearings.should_trigger(heard, command.phrase)
@@ -129,11 +121,12 @@ pub fn draft(home: Vocabulary) -> CommandList {
 
 // A mishearing only becomes a trigger once it has recurred. One that came once may have been noise.
 fn triggers(mishearings: Mishearings, phrase: Words) -> List<Words> {
-  claim result.has(phrase)
-  claim every trigger in result { mishearings.can_mean(trigger, phrase) }
   claim every heard: Words {
     result.has(heard) == mishearings.should_trigger(heard, phrase)
   }
+
+  // This follows from the claim above, but the proof of `draft` needs it spelled out.
+  claim every trigger in result { mishearings.can_mean(trigger, phrase) }
 
   mishearings.transcripts(phrase).filter(
     transcript => transcript == phrase

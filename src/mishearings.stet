@@ -196,11 +196,7 @@ spec fn Mishearings.was_heard_like(self, phrase: Words, other: Words) -> Bool {
 }
 
 pub fn Mishearings.resemble(self, one: Words, other: Words) -> Bool {
-  // Whatever their spelling, phrases that were really confused resemble each other.
-  claim every transcript: Words {
-    if @can_mean(transcript, one) and @can_mean(transcript, other) { result }
-  }
-
+  // Phrases that were really confused resemble each other, whatever their spelling.
   claim result
     == (@shared_transcript(one, other) is not none
       or one.sound().is_like(other.sound())

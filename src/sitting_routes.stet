@@ -10,7 +10,7 @@ import ./access
 import ./sitting { Ending, PromptLimit, Sitting }
 import ./state { database }
 import ./vocabulary { Outcome, Vocabulary }
-import ./words { Words, has_bracketed_mark }
+import ./words { Words }
 
 pub fn add_routes(edit router: http.Router<Text>) {
   router.write("POST /fittings/:id/sitting", start)
@@ -79,9 +79,7 @@ data AnswerReply is Json { outcome: Outcome, sitting: format.Flat<SittingReply> 
 
 fn answer(caller: SignedIn<Text>, request: Request, id: Str, given: Answer) -> Response {
   claim before Sitting.answer(_, _, prompt_id, words, _) {
-    sent = Words(given.heard)
-    is_silence = sent.text.size > 400 or has_bracketed_mark(given.heard)
-    prompt_id == given.prompt and if is_silence { words.text == "" } else { words == sent }
+    prompt_id == given.prompt and words.is_reading_of(given.heard)
   }
 
   heard = Words.from_transcript(given.heard)

@@ -9,7 +9,7 @@ import ./commands { CommandList }
 import ./daily_use { DroppedPhrase, Reason, Situation, Use, UseLog, UseState }
 import ./state { database, State }
 import ./vocabulary { Vocabulary }
-import ./words { Words, has_bracketed_mark }
+import ./words { Words }
 
 pub fn add_routes(edit router: http.Router<Text>) {
   router.write("POST /fittings/:id/uses", hear)
@@ -57,11 +57,7 @@ fn reply_for(id: Str, use: Use, now: Moment) -> UseReply {
 data NewUse is Json { heard: Text }
 
 fn hear(caller: SignedIn<Text>, request: Request, id: Str, new: NewUse) -> Response {
-  claim before UseLog.hear(_, _, words, _) {
-    sent = Words(new.heard)
-    is_silence = sent.text.size > 400 or has_bracketed_mark(new.heard)
-    if is_silence { words.text == "" } else { words == sent }
-  }
+  claim before UseLog.hear(_, _, words, _) { words.is_reading_of(new.heard) }
 
   heard = Words.from_transcript(new.heard)
   database.write(request, caller, (state, tx) => {

@@ -26,10 +26,17 @@ pub fn Words.new(written: Str) -> Words {
 const max_transcript_bytes = 400
 
 // Whether a recognizer has marked something that isn't words, as with "[unk]" or "<noise>".
-pub spec fn has_bracketed_mark(heard: Str) -> Bool {
+spec fn has_bracketed_mark(heard: Str) -> Bool {
   any close in 0..heard.size, open in 0..close {
     (heard[open] == '[' and heard[close] == ']') or (heard[open] == '<' and heard[close] == '>')
   }
+}
+
+// Whether these words are what a route should make of the transcript `heard`. That's silence if it
+// has a mark or is too long.
+pub spec fn Words.is_reading_of(self, heard: Str) -> Bool {
+  sent = Words(heard)
+  if sent.text.size > 400 or has_bracketed_mark(heard) { @text == "" } else { self == sent }
 }
 
 fn has_pair(text: [u8], open: u8, close: u8) -> Bool {
