@@ -1,5 +1,5 @@
 // A service that helps someone choose spoken home commands that their recognizer can tell apart.
-// NOTES.md lists the rules that must always hold, and README.md says what checks each of them.
+// NOTES.md lists the rules that must always hold, and README.md says what's proved or tested.
 
 import cores
 import settings
