@@ -96,7 +96,7 @@ pub State is saved_state.Stored {
   keeps_members = true
 
   // This runs after every change, whichever route made it. If a rule is broken, nothing is saved.
-  // The rules restate the code on purpose, so they mustn't share its helpers or its numbers.
+  // The rules restate the code on purpose, so don't merge one with the code that it checks.
   fn rules(before: State, after: State, edit tx: Tx) {
     // A new table won't compile until it's listed here. Give it rules on who may change it, and on
     // how long its rows last.
